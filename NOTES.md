@@ -1,0 +1,15 @@
+# Notes
+
+## Open questions
+- SPEC.md doesn't say whether cells that touch only at a corner are joined. Here filled cells are,
+  and empty ones aren't, so a diagonal stroke is one piece and a diamond outline has a hole.
+- SPEC.md doesn't say how short is "short for its thickness". Here it's shorter than the shape is
+  wide at the branch's junction, and the caller can scale that.
+
+## Rules that must always hold
+1. The centerline lies within my shape.
+2. It has exactly as many pieces and holes as my shape, both as a grid and as a graph.
+3. A cell that I pinned is on the centerline.
+4. Pruning removes only dead-end branches, and never one that leads to a pin.
+5. Thinning a grid that's already thinned changes nothing.
+6. The clearance at each point is the true distance to the nearest empty cell.

@@ -1,0 +1,3 @@
+# centerline
+
+Thins a filled shape on a grid to a branching centerline with local widths.
