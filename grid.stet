@@ -1,0 +1,94 @@
+// A rectangle of filled and empty cells.
+
+// A position in a grid. x counts columns from the left and y counts rows from the top, both from 0.
+pub data Cell { x: Int, y: Int }
+
+// Everything outside a grid counts as empty.
+pub type Grid {
+  pub readonly width: Size,
+  pub readonly height: Size,
+
+  // The rows, one after another, inside a frame of empty cells. The frame gives each of the grid's
+  // cells eight neighbors at fixed offsets, so that no loop has a special case for the edges.
+  internal cells: List<Bool>,
+}
+
+Grid is Equal
+
+// Why a text isn't a picture of a grid.
+pub type PictureError = uneven_row(Int) | unknown_mark(Cell)
+
+PictureError is Shown {
+  fn text(self) -> Text {
+    match self {
+      :uneven_row(y) => "row {y} isn't as long as row 0"
+      :unknown_mark(cell) => "the mark at ({cell.x}, {cell.y}) is neither # nor ."
+    }
+  }
+}
+
+// Makes a grid whose cells are all empty.
+pub fn Grid.new(width: Size, height: Size) -> Grid {
+  Grid { width, height, cells: List.filled((width + 2) * (height + 2), false) }
+}
+
+// Makes a grid by asking about each cell, row by row.
+pub fn Grid.filled_by<E>(width: Size, height: Size, is_filled: fn(Int, Int) -> Bool fails E) -> Grid
+    fails E {
+  var grid = Grid.new(width, height)
+  for y in 0..height {
+    for x in 0..width { grid.set(x, y, is_filled(x, y)) }
+  }
+
+  grid
+}
+
+// Reads a picture that has a line for each row, with # for a filled cell and . for an empty one.
+pub fn Grid.parse(picture: Str) -> Grid fails PictureError {
+  rows = picture.lines()
+  width = rows.first()?.size else 0
+  for y, row in rows {
+    if row.bytes.find_where(mark => mark is not '#' | '.') is some(x) {
+      fail :unknown_mark(Cell { x, y })
+    }
+
+    if row.size != width { fail :uneven_row(y) }
+  }
+
+  Grid.filled_by(width, rows.size, (x, y) => rows[y][x] == '#')
+}
+
+// A grid prints as the picture that `parse` reads, with no newline after the last row.
+Grid is Shown {
+  fn text(self) -> Text {
+    var picture = ""
+    for y in 0..@height {
+      if y > 0 { picture.push('\n') }
+      for x in 0..@width {
+        picture.push(if @is_filled(x, y) { '#' } else { '.' })
+      }
+    }
+
+    picture
+  }
+}
+
+pub fn Grid.is_filled(self, x: Int, y: Int) -> Bool {
+  0 <= x < @width and 0 <= y < @height and @cells[@index_of(x, y)]
+}
+
+// Fills or empties a cell, which has to be inside the grid.
+pub fn Grid.set(edit self, x: Int, y: Int, is_filled: Bool) {
+  require 0 <= x < @width, 0 <= y < @height
+
+  @cells[@index_of(x, y)] = is_filled
+}
+
+// The distance in `cells` from a cell to the one below it.
+internal fn Grid.stride(self) -> Int { @width + 2 }
+
+internal fn Grid.index_of(self, x: Int, y: Int) -> Int { (y + 1) * @stride() + x + 1 }
+
+internal fn Grid.cell_at(self, index: Int) -> Cell {
+  Cell { x: index % @stride() - 1, y: index / @stride() - 1 }
+}
