@@ -1,0 +1,52 @@
+// Shapes for the other tests to try.
+
+import random
+import ./grid { Grid }
+
+// Static, from sparse to nearly solid. It has every kind of awkward neighborhood.
+pub fn noise(seed: u64) -> Grid {
+  var rng = random.new(seed)
+  (width, height) = (rng.below(15), rng.below(15))
+  percent = 30 + rng.below(70)
+  Grid.filled_by(width, height, (_, _) => rng.below(100) < percent)
+}
+
+// Thick strokes that cross each other and the grid's edges. Some drawings have specks too.
+pub fn scribble(seed: u64) -> Grid {
+  var rng = random.new(seed), strokes = List<Stroke>()
+  for _ in 0..=rng.below(5) {
+    strokes.push(Stroke {
+      from: (32.0 * rng.float(), 24.0 * rng.float()),
+      to: (32.0 * rng.float(), 24.0 * rng.float()),
+      radius: 0.6 + 4.0 * rng.float(),
+    })
+  }
+
+  speck_percent = 3 * rng.below(3)
+  Grid.filled_by(32, 24, (x, y) => {
+    strokes.any(stroke => stroke.covers(x, y)) != (rng.below(100) < speck_percent)
+  })
+}
+
+// A straight line with round ends.
+pub data Stroke { from: (F64, F64), to: (F64, F64), radius: F64 }
+
+pub fn Stroke.covers(self, x: Int, y: Int) -> Bool { @distance_to(x, y) <= @radius }
+
+// The distance from a cell to the line down the stroke's middle.
+pub fn Stroke.distance_to(self, x: Int, y: Int) -> F64 {
+  (run, rise) = (@to.0 - @from.0, @to.1 - @from.1)
+  (dx, dy) = (F64(x) - @from.0, F64(y) - @from.1)
+  along = ((dx * run + dy * rise) / (run * run + rise * rise)).clamp(0.0, 1.0)
+  (dx - along * run).hypot(dy - along * rise)
+}
+
+// A generated test takes one of these, and so tries both kinds of shape.
+pub type Sample = noise(u64) | scribble(u64)
+
+pub fn Sample.grid(self) -> Grid {
+  match self {
+    :noise(seed) => noise(seed)
+    :scribble(seed) => scribble(seed)
+  }
+}
