@@ -19,3 +19,49 @@ pub fn squared_distance(a: Cell, b: Cell) -> Int { (a.x - b.x).pow(2) + (a.y - b
 pub fn squared_distance_to_nearest(cell: Cell, others: [Cell]) -> Int {
   others.map(other => squared_distance(cell, other)).min() else panic("there are no cells")
 }
+
+pub data Topology { pieces: Int, holes: Int }
+
+pub fn topology(grid: Grid) -> Topology {
+  // One group of empty cells is the outside, which isn't a hole.
+  Topology {
+    pieces: count_groups(cells_where(grid, true), joins_corners: true),
+    holes: count_groups(cells_where(grid, false), joins_corners: false) - 1,
+  }
+}
+
+// Counts by flood fill.
+fn count_groups(cells: [Cell], joins_corners: Bool) -> Int {
+  var unseen = Set.of(cells), groups = 0
+  for first in cells {
+    if not unseen.swap_remove(first) { continue }
+    groups += 1
+    var flood: List<Cell> = [first]
+    while flood.pop() is some(cell) {
+      for next in around(cell) {
+        is_joined = joins_corners or squared_distance(cell, next) == 1
+        if is_joined and unseen.swap_remove(next) { flood.push(next) }
+      }
+    }
+  }
+
+  groups
+}
+
+pub fn around(cell: Cell) -> List<Cell> {
+  List
+    .filled_by(9, i => Cell { x: cell.x + i % 3 - 1, y: cell.y + i / 3 - 1 })
+    .filter(other => other != cell)
+}
+
+// Whether emptying a filled cell leaves as many pieces and holes among the nine cells around it.
+pub fn is_simple(grid: Grid, cell: Cell) -> Bool {
+  before = Grid.filled_by(3, 3, (x, y) => grid.is_filled(cell.x + x - 1, cell.y + y - 1))
+  var after = copy before
+  after.set(1, 1, false)
+  topology(before) == topology(after)
+}
+
+pub fn is_tip(grid: Grid, cell: Cell) -> Bool {
+  around(cell).count(other => grid.is_filled(other.x, other.y)) == 1
+}

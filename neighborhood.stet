@@ -1,0 +1,50 @@
+// What the eight cells around a filled cell say about it.
+//
+// Filled cells are joined if they share a side or a corner, and empty cells only if they share a
+// side. With one rule for both, a piece and a hole could cross each other at a corner.
+
+import ./grid { Grid }
+
+// Which of a cell's neighbors are filled, by compass direction. North is up.
+internal data Neighborhood {
+  n: Bool,
+  ne: Bool,
+  e: Bool,
+  se: Bool,
+  s: Bool,
+  sw: Bool,
+  w: Bool,
+  nw: Bool,
+}
+
+internal fn Neighborhood.of(grid: Grid, at: Int) -> Neighborhood {
+  (above, below) = (at - grid.stride(), at + grid.stride())
+  Neighborhood {
+    n: grid.cells[above],
+    ne: grid.cells[above + 1],
+    e: grid.cells[at + 1],
+    se: grid.cells[below + 1],
+    s: grid.cells[below],
+    sw: grid.cells[below - 1],
+    w: grid.cells[at - 1],
+    nw: grid.cells[above - 1],
+  }
+}
+
+// Whether the cell can be emptied without changing the number of pieces or holes. That's so if a
+// walk around it steps from an empty side onto filled cells exactly once (Yokoi's test).
+internal fn Neighborhood.is_simple(self) -> Bool {
+  steps_on(@n, @ne, @e) + steps_on(@e, @se, @s) + steps_on(@s, @sw, @w) + steps_on(@w, @nw, @n) == 1
+}
+
+fn steps_on(side: Bool, corner: Bool, next_side: Bool) -> Int {
+  Int((not side) & (corner | next_side))
+}
+
+// Whether the cell is the last one of a line.
+internal fn Neighborhood.is_tip(self) -> Bool {
+  Int(@n) + Int(@ne) + Int(@e) + Int(@se) + Int(@s) + Int(@sw) + Int(@w) + Int(@nw) == 1
+}
+
+// Whether the cell only adds thickness: it holds nothing together, and doesn't end a line.
+internal fn Neighborhood.is_spare(self) -> Bool { @is_simple() and not @is_tip() }
