@@ -2,8 +2,36 @@
 
 pub module
 
+import ./clearance
 import ./grid
+import ./thinning
 
 pub type Cell = grid.Cell
 pub type Grid = grid.Grid
 pub type PictureError = grid.PictureError
+
+// A pin has to be on a filled cell, or the centerline couldn't both reach it and stay in the shape.
+pub data PinOutsideShape { pin: Cell }
+
+PinOutsideShape is Shown {
+  fn text(self) -> Text { "the pin at ({@pin.x}, {@pin.y}) isn't on a filled cell" }
+}
+
+// Thins a shape to lines that are one cell thick and run through each pin. Nothing is pruned.
+pub fn thin(shape: Grid, pins: [Cell] = []) -> Grid fails PinOutsideShape {
+  pinned = pin_grid(shape, pins)
+  var lines = shape
+  thinning.peel(edit lines, pinned, clearance.squared_clearances(shape))
+  lines
+}
+
+// Returns a grid of the shape's size in which just the pins are filled.
+fn pin_grid(shape: Grid, pins: [Cell]) -> Grid fails PinOutsideShape {
+  var pinned = Grid.new(shape.width, shape.height)
+  for pin in pins {
+    if not shape.is_filled(pin.x, pin.y) { fail PinOutsideShape { pin } }
+    pinned.set(pin.x, pin.y, true)
+  }
+
+  pinned
+}

@@ -1,9 +1,10 @@
 import ./grid { Cell }
 import ./model
+import ./samples
 
 test "all 256 neighborhoods are judged as flood fill judges them" {
   for bits in 0..512 {
-    grid = Grid.filled_by(3, 3, (x, y) => ((bits >> (3 * y + x)) & 1) == 1)
+    grid = samples.numbered(3, 3, bits)
     if not grid.is_filled(1, 1) { continue }
     around = Neighborhood.of(grid, grid.index_of(1, 1))
     expect around.is_simple() == model.is_simple(grid, Cell { x: 1, y: 1 })

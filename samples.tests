@@ -1,7 +1,8 @@
 // Shapes for the other tests to try.
 
 import random
-import ./grid { Grid }
+import ./grid { Cell, Grid }
+import ./model
 
 // Static, from sparse to nearly solid. It has every kind of awkward neighborhood.
 pub fn noise(seed: u64) -> Grid {
@@ -49,4 +50,17 @@ pub fn Sample.grid(self) -> Grid {
     :noise(seed) => noise(seed)
     :scribble(seed) => scribble(seed)
   }
+}
+
+// Picks up to three filled cells, which needn't differ.
+pub fn pins_in(shape: Grid, seed: u64) -> List<Cell> {
+  var rng = random.new(seed)
+  filled = model.cells_where(shape, true)
+  if filled.is_empty() { return [] }
+  List.filled_by(rng.below(4), _ => filled[rng.below(filled.size)])
+}
+
+// One of the 2^(width * height) grids of a size.
+pub fn numbered(width: Size, height: Size, bits: Int) -> Grid {
+  Grid.filled_by(width, height, (x, y) => ((bits >> (y * width + x)) & 1) == 1)
 }
