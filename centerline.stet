@@ -5,16 +5,31 @@ pub module
 import ./clearance
 import ./grid
 import ./thinning
+import ./tracing
 
 pub type Cell = grid.Cell
 pub type Grid = grid.Grid
 pub type PictureError = grid.PictureError
+pub type Centerline = tracing.Centerline
+pub type Node = tracing.Node
+pub type NodeKind = tracing.NodeKind
+pub type Branch = tracing.Branch
+pub type Point = tracing.Point
 
 // A pin has to be on a filled cell, or the centerline couldn't both reach it and stay in the shape.
 pub data PinOutsideShape { pin: Cell }
 
 PinOutsideShape is Shown {
   fn text(self) -> Text { "the pin at ({@pin.x}, {@pin.y}) isn't on a filled cell" }
+}
+
+// Returns a shape's centerline, which runs through each pin.
+pub fn find(shape: Grid, pins: [Cell] = []) -> Centerline fails PinOutsideShape {
+  pinned = pin_grid(shape, pins)
+  squared_clearances = clearance.squared_clearances(shape)
+  var lines = shape
+  thinning.peel(edit lines, pinned, squared_clearances)
+  tracing.trace(lines, pinned, squared_clearances)
 }
 
 // Thins a shape to lines that are one cell thick and run through each pin. Nothing is pruned.

@@ -5,6 +5,12 @@
 
 import ./grid { Grid }
 
+// The positions of a cell's neighbors in reading order, so neighbor 7 - i is opposite neighbor i.
+internal fn neighbors(at: Int, stride: Int) -> [Int; 8] {
+  (above, below) = (at - stride, at + stride)
+  [above - 1, above, above + 1, at - 1, at + 1, below - 1, below, below + 1]
+}
+
 // Which of a cell's neighbors are filled, by compass direction. North is up.
 internal data Neighborhood {
   n: Bool,
@@ -48,3 +54,24 @@ internal fn Neighborhood.is_tip(self) -> Bool {
 
 // Whether the cell only adds thickness: it holds nothing together, and doesn't end a line.
 internal fn Neighborhood.is_spare(self) -> Bool { @is_simple() and not @is_tip() }
+
+// Returns a bit for each of `neighbors` that a line is drawn to from this cell.
+//
+// Linking all that touch would make loops with no hole in them. So there's no diagonal link where
+// two straight ones go around its corner, and none along the top of a filled square of four cells.
+internal fn Neighborhood.links(self) -> u8 {
+  is_linked = [
+    @nw and not (@n or @w),
+    @n,
+    @ne and not (@n or @e),
+    @w and not (@s and @sw),
+    @e and not (@s and @se),
+    @sw and not (@s or @w),
+    @s,
+    @se and not (@s or @e),
+  ]
+
+  var bits: u8 = 0
+  for direction in 0..8 { bits |= u8(is_linked[direction]) << direction }
+  bits
+}

@@ -1,7 +1,7 @@
 // Peels a shape from the outside in, until its lines are one cell thick.
 
 import ./grid { Grid }
-import ./neighborhood { Neighborhood }
+import ./neighborhood { Neighborhood, neighbors }
 
 // Empties spare cells until none is left, starting with those of the least depth. Cells that are
 // filled in `pins` stay. The depths decide where the lines run, but nothing else depends on them.
@@ -59,11 +59,6 @@ fn is_spare(grid: Grid, at: Int) -> Bool { grid.cells[at] and Neighborhood.of(gr
 
 fn has_deeper_neighbor(depths: [Int], at: Int, stride: Int) -> Bool {
   neighbors(at, stride).any(neighbor => depths[neighbor] > depths[at])
-}
-
-fn neighbors(at: Int, stride: Int) -> [Int; 8] {
-  (above, below) = (at - stride, at + stride)
-  [above - 1, above, above + 1, at - 1, at + 1, below - 1, below, below + 1]
 }
 
 // Empties cells that were all spare a moment ago. One that has come to hold something together

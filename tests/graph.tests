@@ -1,0 +1,94 @@
+import centerline { Cell, Centerline, Grid, NodeKind, find }
+import ../model { Topology }
+import ../samples { Sample }
+
+fn kinds(line: Centerline) -> List<NodeKind> { line.nodes.map(node => node.kind()) }
+
+test "a bar is one branch between two ends, and as wide as the bar" {
+  line = find(Grid.filled_by(9, 5, (_, _) => true))
+  expect kinds(line) == [:end, :end] and line.branches.size == 1
+  branch = line.branches[0]
+  expect branch.points.map(point => point.cell()) == List.filled_by(5, i => Cell { x: i + 2, y: 2 })
+  expect branch.points.all(point => point.clearance == 3.0 and point.width() == 5.0)
+  expect branch.length() == 4.0
+}
+
+test "a Y is three branches at a junction" {
+  line = find(Grid.parse("#...#\n.#.#.\n..#..\n..#..\n..#.."))
+  expect kinds(line) == [:end, :end, :junction, :end]
+  expect line.branches.map(branch => branch.length()) == [8.0.sqrt(), 8.0.sqrt(), 2.0]
+}
+
+test "a ring is one branch from a waypoint back to it" {
+  line = find(Grid.parse("###\n#.#\n###"))
+  expect kinds(line) == [:waypoint] and line.nodes[0].branches == [0, 0]
+  expect line.branches[0].points.size == 5
+}
+
+test "a pin in the middle of a line is a waypoint" {
+  line = find(Grid.parse("#####"), [Cell { x: 1, y: 0 }])
+  expect kinds(line) == [:end, :waypoint, :end]
+  expect line.nodes.map(node => node.is_pinned) == [false, true, false]
+}
+
+test "lines that cross between cells make no loop" {
+  line = find(Grid.parse("#....#\n.#..#.\n..##..\n..##..\n.#..#.\n#....#"))
+  expect kinds(line) == [:end, :end, :junction, :junction, :end, :end] and line.branches.size == 5
+}
+
+expect kinds(find(Grid.parse("#.#"))) == [:dot, :dot]
+expect kinds(find(Grid.new(each(0, 3), each(0, 3)))) == []
+
+// A graph has a hole for each branch that joins two nodes that were connected already.
+fn graph_topology(line: Centerline) -> Topology {
+  var piece_of = List.filled_by(line.nodes.size, node => node), holes = 0
+  for branch in line.branches {
+    (kept, merged) = (piece_of[branch.from], piece_of[branch.to])
+    if kept == merged { holes += 1 }
+    piece_of = piece_of.map(piece => if piece == merged { kept } else { piece })
+  }
+
+  Topology { pieces: Set.of(piece_of).size, holes }
+}
+
+fn expect_graph_is_sound(shape: Grid, pins: [Cell], line: Centerline) {
+  expect graph_topology(line) == model.topology(shape)
+
+  var points = line.nodes.map(node => node.point)
+  var branches_at = List.filled(line.nodes.size, List<Int>())
+  for index, branch in line.branches {
+    branches_at[branch.from].push(index)
+    branches_at[branch.to].push(index)
+    expect branch.points.first() == line.nodes[branch.from].point
+    expect branch.points.last() == line.nodes[branch.to].point
+    points.extend(branch.points[1..branch.points.size - 1])
+    for i in 1..branch.points.size {
+      expect model.around(branch.points[i - 1].cell()).has(branch.points[i].cell())
+    }
+  }
+
+  expect line.nodes.map(node => node.branches) == branches_at
+  expect Set.of(line.nodes.filter(node => node.is_pinned).map(node => node.point.cell()))
+    == Set.of(pins)
+
+  cells = points.map(point => point.cell()).sorted_by(cell => (cell.y, cell.x))
+  expect cells == model.cells_where(line.grid, true)
+
+  empty = model.cells_where(shape, false)
+  for point in points {
+    expect shape.is_filled(point.x, point.y)
+    expect point.clearance == F64(model.squared_distance_to_nearest(point.cell(), empty)).sqrt()
+  }
+}
+
+test "the graph has each cell once, and the shape's pieces and holes" (sample: Sample, seed: u64) {
+  shape = sample.grid()
+  pins = samples.pins_in(shape, seed)
+  expect_graph_is_sound(shape, pins, find(shape, pins))
+}
+
+test "pinning every cell leaves solid blocks, which make no loops either" (seed: u64) {
+  shape = samples.noise(seed)
+  pins = model.cells_where(shape, true)
+  expect_graph_is_sound(shape, pins, find(shape, pins))
+}
