@@ -5,6 +5,10 @@
   and empty ones aren't, so a diagonal stroke is one piece and a diamond outline has a hole.
 - SPEC.md doesn't say how short is "short for its thickness". Here it's shorter than the shape is
   wide at the branch's junction, and the caller can scale that.
+- Two of SPEC.md's sentences pull apart at a junction. Once a whisker is gone, the cell that it hung
+  from may be a spare corner of the line that's left. Keeping that cell would give a centerline that
+  changes when it's thinned again. So it goes with the whisker, as may a solid clump around it, and
+  the line cuts the corner. Should it stay instead?
 
 ## Rules that must always hold
 1. The centerline lies within my shape.

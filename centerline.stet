@@ -4,6 +4,7 @@ pub module
 
 import ./clearance
 import ./grid
+import ./pruning
 import ./thinning
 import ./tracing
 
@@ -23,13 +24,19 @@ PinOutsideShape is Shown {
   fn text(self) -> Text { "the pin at ({@pin.x}, {@pin.y}) isn't on a filled cell" }
 }
 
-// Returns a shape's centerline, which runs through each pin.
-pub fn find(shape: Grid, pins: [Cell] = []) -> Centerline fails PinOutsideShape {
+// How long a dead end has to be, as a multiple of the shape's width at the junction that it leaves.
+pub type WhiskerRatio = F64 where it >= 0.0
+
+// Returns a shape's centerline, which runs through each pin. A dead end is pruned if its farthest
+// tip is less than `whisker_ratio` widths from its junction, unless it's the line's only way on. A
+// ratio of 0 prunes nothing.
+pub fn find(shape: Grid, pins: [Cell] = [], whisker_ratio: WhiskerRatio = 1.0) -> Centerline
+    fails PinOutsideShape {
   pinned = pin_grid(shape, pins)
   squared_clearances = clearance.squared_clearances(shape)
   var lines = shape
   thinning.peel(edit lines, pinned, squared_clearances)
-  tracing.trace(lines, pinned, squared_clearances)
+  pruning.prune(lines, pinned, squared_clearances, whisker_ratio)
 }
 
 // Thins a shape to lines that are one cell thick and run through each pin. Nothing is pruned.

@@ -3,7 +3,7 @@ import ./grid { Cell, Grid }
 
 // Each dead end's outer cell, its base cell and its reach, with the picture as its own centerline.
 fn dead_ends_of(picture: Str, pins: [Cell] = []) -> List<Text> {
-  line = centerline.find(Grid.parse(picture), pins)
+  line = centerline.find(Grid.parse(picture), pins, whisker_ratio: 0.0)
   expect line.grid == Grid.parse(picture)
   find(line).map(dead_end => {
     (outer, base) = (line.nodes[dead_end.outer].point, line.nodes[dead_end.base].point)

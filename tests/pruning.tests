@@ -1,0 +1,169 @@
+import centerline { Cell, Centerline, Grid, find, thin }
+import random
+import ../model
+import ../samples { Sample }
+
+fn ends(line: Centerline) -> List<Cell> {
+  line.nodes.filter(node => node.kind() == :end).map(node => node.point.cell())
+}
+
+fn bar_with_spur(spur: Int) -> Grid {
+  Grid.filled_by(41, 19, (x, y) => y >= 12 or (x == 20 and y >= 12 - spur))
+}
+
+test "a spur goes if it's shorter than the bar is wide, and stays if it's longer" {
+  expect ends(find(bar_with_spur(2), whisker_ratio: 0.0)).has(Cell { x: 20, y: 10 })
+  expect ends(find(bar_with_spur(2))) == [Cell { x: 3, y: 15 }, Cell { x: 37, y: 15 }]
+  expect ends(find(bar_with_spur(6))).has(Cell { x: 20, y: 6 })
+  expect ends(find(bar_with_spur(6), whisker_ratio: 2.0)).size == 2
+}
+
+test "a whisker that leads to a pin stays, wherever on it the pin is" {
+  pin = Cell { x: 20, y: each(10, 11, 12) }
+  expect ends(find(bar_with_spur(2), [pin])).has(Cell { x: 20, y: 10 })
+}
+
+test "a branch of exactly the least length stays" {
+  lines = Grid.parse("#.......#\n.#.....#.\n..##.##..\n....#....\n....#....\n....#....")
+  expect find(lines, whisker_ratio: 2.0).grid == lines
+  expect ends(find(lines, whisker_ratio: 2.01)).size == 2
+}
+
+test "a whisker goes even if its tip has a fork that's long for the thin place it's in" {
+  shape = Grid.filled_by(61, 24, (x, y) => y >= 3 or (x - 30).abs() == 2 - y)
+  expect ends(find(shape, whisker_ratio: 0.0)).size == 4
+  expect ends(find(shape)).size == 2
+}
+
+test "of the short twigs at a line's end, the longest stays" {
+  lines = Grid.parse("""
+    .........#.......
+    ......#..#.......
+    .......#.#.......
+    ........#........
+    ........#........
+    ........#........
+    ########.########
+    """)
+
+  expect ends(find(lines, whisker_ratio: 5.0))
+    == [Cell { x: 9, y: 0 }, Cell { x: 0, y: 6 }, Cell { x: 16, y: 6 }]
+}
+
+test "an infinite ratio takes all from a loop but the ways to pins" {
+  lines = Grid.parse("""
+    .#.......#.
+    #.#.....#..
+    .#.#####...
+    ........#..
+    .........##
+    """)
+
+  expect find(lines, whisker_ratio: F64.infinity()).branches.size == 1
+  expect ends(find(lines, [Cell { x: 9, y: 0 }], F64.infinity())) == [Cell { x: 9, y: 0 }]
+}
+
+test "an infinite ratio leaves a tree's longest path" {
+  lines = Grid.parse("""
+    ...#......#....
+    ...#......#....
+    ...#......#....
+    ##.#.####.#.###
+    ..#.#....#.#...
+    """)
+
+  line = find(lines, whisker_ratio: F64.infinity())
+  expect line.branches.size == 1 and ends(line) == [Cell { x: 0, y: 3 }, Cell { x: 14, y: 3 }]
+}
+
+// Returns the branches that are left when unpinned ends are taken away for as long as there are
+// any.
+fn essential_branches(line: Centerline) -> List<Int> {
+  var left = List.filled_by(line.branches.size, branch => branch)
+  loop {
+    loose = line.nodes.first_where(node => {
+      not node.is_pinned and node.branches.count(branch => left.has(branch)) == 1
+    }) else return left
+
+    left.retain(branch => not loose.branches.has(branch))
+  }
+}
+
+// Whether a cell is in a filled square of four.
+fn is_in_clump(grid: Grid, cell: Cell) -> Bool {
+  [(-1, -1), (-1, 1), (1, -1), (1, 1)].any(((dx, dy)) => {
+    grid.is_filled(cell.x + dx, cell.y)
+      and grid.is_filled(cell.x, cell.y + dy)
+      and grid.is_filled(cell.x + dx, cell.y + dy)
+  })
+}
+
+test "a clump at a junction is thinned once the whisker that it held is gone" {
+  lines = Grid.parse("""
+    ..##.#.#.#.
+    .#..#.#.#.#
+    #.##.###.#.
+    #..#.###...
+    .##.#.#.##.
+    """)
+
+  pins = [Cell { x: 2, y: 2 }, Cell { x: 7, y: 2 }, Cell { x: 6, y: 4 }]
+  expect_rules_hold(lines, pins, 3.0)
+  expect thin(lines, pins).is_filled(6, 2) and not find(lines, pins, 3.0).grid.is_filled(6, 2)
+}
+
+fn expect_rules_hold(shape: Grid, pins: [Cell], ratio: F64) {
+  whole = find(shape, pins, 0.0)
+  line = find(shape, pins, ratio)
+  expect whole.grid == thin(shape, pins)
+  expect model.topology(line.grid) == model.topology(shape)
+  expect pins.all(pin => line.grid.is_filled(pin.x, pin.y))
+  expect model.cells_where(line.grid, true).all(cell => whole.grid.is_filled(cell.x, cell.y))
+
+  // Loops and the ways to pins lose cells only at a junction, which may be a solid clump.
+  for index in essential_branches(whole) {
+    points = whole.branches[index].points
+    for point in points[1..points.size - 1] {
+      expect line.grid.is_filled(point.x, point.y) or is_in_clump(whole.grid, point.cell())
+    }
+  }
+
+  // No whisker is left.
+  for branch in line.branches {
+    (from, to) = (line.nodes[branch.from], line.nodes[branch.to])
+    for (tip, base) in [(from, to), (to, from)] {
+      if tip.kind() == :end and not tip.is_pinned and base.kind() == :junction {
+        expect branch.length() >= ratio * base.point.width()
+      }
+    }
+  }
+
+  // The result is a thinned grid, and is its own centerline.
+  expect thin(line.grid, pins) == line.grid
+  expect find(line.grid, pins, ratio).grid == line.grid
+}
+
+test "pruning keeps its rules on any shape" (sample: Sample, seed: u64) {
+  shape = sample.grid()
+  expect_rules_hold(shape, samples.pins_in(shape, seed), each(0.5, 1.0, 3.0, F64.infinity()))
+}
+
+test "a ribbon with ragged edges becomes one line, which isn't eaten from its ends" (seed: u64) {
+  expect_one_line_in_ribbon(seed, each(1.5, 10.0))
+}
+
+test "a line that runs out to a ragged corner has no fork there" {
+  expect_one_line_in_ribbon(2, 1.5)
+}
+
+fn expect_one_line_in_ribbon(seed: u64, ratio: F64) {
+  var rng = random.new(seed)
+  tops = List.filled_by(100, _ => rng.below(3))
+  bottoms = List.filled_by(100, _ => 14 + rng.below(3))
+  line = find(Grid.filled_by(100, 17, (x, y) => tops[x] <= y <= bottoms[x]), [], ratio)
+  expect line.branches.size == 1
+
+  // The unpruned line stops half a width from each end, and a whisker that's longer than its last
+  // stretch may replace that. A whisker's length is at most 12, on a diagonal.
+  expect ends(line).any(end => end.x <= 20) and ends(line).any(end => end.x >= 79)
+}
