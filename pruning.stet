@@ -2,9 +2,10 @@
 
 import ./dead_ends { DeadEnd }
 import ./grid { Grid }
+import ./hooks
 import ./neighborhood { Neighborhood }
 import ./thinning
-import ./tracing { Branch, Centerline, Node }
+import ./tracing { Centerline, Node, Point }
 
 // Traces thinned lines and prunes them, until they're both thin and free of whiskers.
 internal fn prune(
@@ -15,16 +16,36 @@ internal fn prune(
 ) -> Centerline {
   var line = tracing.trace(lines, pins, squared_clearances)
   loop {
-    cuts = choose_cuts(line, ratio)
-    if cuts.is_empty() { return line }
+    // Where a line ends is only known once its whiskers are gone, so hooks come after them.
+    var cut = whisker_points(line, ratio)
+    if cut.is_empty() { cut = hooks.points_to_cut(line, ratio) }
+    if cut.is_empty() { return line }
+
     var grid = take line.grid
-    for cut in cuts { cut_off(edit grid, pins, line.branches[cut.branch], cut) }
+    for point in cut {
+      remove_loose_end(edit grid, pins, grid.index_of(point.x, point.y))
+    }
 
     // A junction that has lost a branch may be left as a spare corner. Peeling it changes lengths a
     // little, which is why there's another round.
     thinning.peel(edit grid, pins, squared_clearances)
     line = tracing.trace(grid, pins, squared_clearances)
   }
+}
+
+// Returns the points of the whiskers that are to go, from their tips inward, without their bases.
+fn whisker_points(line: Centerline, ratio: F64) -> List<Point> {
+  var cut = List<Point>()
+  for dead_end in choose_cuts(line, ratio) {
+    branch = line.branches[dead_end.branch]
+    if branch.from == dead_end.outer {
+      cut.extend(branch.points[..branch.points.size - 1])
+    } else {
+      cut.append(branch.points[1..].reversed())
+    }
+  }
+
+  cut
 }
 
 // Returns the dead ends to cut, outermost first. The tables here are by a dead end's outer node.
@@ -64,15 +85,6 @@ fn spread_outward(edit is_marked: [Bool], candidates: [DeadEnd]) {
 
 // How far a dead end has to reach from a junction in order to stay.
 fn least_reach(junction: Node, ratio: F64) -> F64 { ratio * junction.point.width() }
-
-// Empties a dead end's cells from its tip inward, and leaves its base.
-fn cut_off(edit grid: Grid, pins: Grid, branch: Branch, dead_end: DeadEnd) {
-  last = branch.points.size - 1
-  for step in 0..last {
-    point = branch.points[if branch.from == dead_end.outer { step } else { last - step }]
-    remove_loose_end(edit grid, pins, grid.index_of(point.x, point.y))
-  }
-}
 
 fn remove_loose_end(edit grid: Grid, pins: Grid, at: Int) {
   // Whatever chose the cut, only the unpinned last cell of a line can go.

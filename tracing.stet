@@ -28,6 +28,8 @@ pub fn Point.cell(self) -> Cell { Cell { x: @x, y: @y } }
 // center.
 pub fn Point.width(self) -> F64 { 2.0 * @clearance - 1.0 }
 
+internal fn Point.is_diagonal_to(self, other: Point) -> Bool { @x != other.x and @y != other.y }
+
 pub fn Node.kind(self) -> NodeKind {
   match @branches.size {
     0 => :dot
@@ -37,11 +39,13 @@ pub fn Node.kind(self) -> NodeKind {
   }
 }
 
+internal fn Node.is_loose_end(self) -> Bool { @kind() == :end and not @is_pinned }
+
 // The length of the polyline, in which a diagonal step counts as the square root of 2.
 pub fn Branch.length(self) -> F64 {
   var diagonal_steps = 0
   for i in 1..@points.size {
-    diagonal_steps += Int(@points[i].x != @points[i - 1].x and @points[i].y != @points[i - 1].y)
+    diagonal_steps += Int(@points[i].is_diagonal_to(@points[i - 1]))
   }
 
   F64(@points.size - 1 - diagonal_steps) + F64(diagonal_steps) * 2.0.sqrt()
