@@ -6,6 +6,7 @@ import ./clearance
 import ./grid
 import ./pruning
 import ./thinning
+import ./topology
 import ./tracing
 
 pub type Cell = grid.Cell
@@ -32,6 +33,11 @@ pub type WhiskerRatio = F64 where it >= 0.0
 // ratio of 0 prunes nothing.
 pub fn find(shape: Grid, pins: [Cell] = [], whisker_ratio: WhiskerRatio = 1.0) -> Centerline
     fails PinOutsideShape {
+  claim fails == pins.any(pin => not shape.is_filled(pin.x, pin.y))
+  claim if succeeds { lies_within(result.grid, shape) }
+  claim if succeeds { topology.has_same_pieces_and_holes(result.grid, shape) }
+  claim if succeeds { pins.all(pin => result.grid.is_filled(pin.x, pin.y)) }
+
   pinned = pin_grid(shape, pins)
   squared_clearances = clearance.squared_clearances(shape)
   var lines = shape
@@ -41,14 +47,34 @@ pub fn find(shape: Grid, pins: [Cell] = [], whisker_ratio: WhiskerRatio = 1.0) -
 
 // Thins a shape to lines that are one cell thick and run through each pin. Nothing is pruned.
 pub fn thin(shape: Grid, pins: [Cell] = []) -> Grid fails PinOutsideShape {
+  claim fails == pins.any(pin => not shape.is_filled(pin.x, pin.y))
+  claim if succeeds { lies_within(result, shape) }
+  claim if succeeds { topology.has_same_pieces_and_holes(result, shape) }
+  claim if succeeds { pins.all(pin => result.is_filled(pin.x, pin.y)) }
+
   pinned = pin_grid(shape, pins)
   var lines = shape
   thinning.peel(edit lines, pinned, clearance.squared_clearances(shape))
   lines
 }
 
+spec fn lies_within(lines: Grid, shape: Grid) -> Bool {
+  lines.width == shape.width and lines.height == shape.height and every y in 0..shape.height {
+    every x in 0..shape.width {
+      if lines.is_filled(x, y) { shape.is_filled(x, y) }
+    }
+  }
+}
+
 // Returns a grid of the shape's size in which just the pins are filled.
 fn pin_grid(shape: Grid, pins: [Cell]) -> Grid fails PinOutsideShape {
+  claim fails == pins.any(pin => not shape.is_filled(pin.x, pin.y))
+  claim if succeeds {
+    result.width == shape.width and result.height == shape.height
+  }
+
+  claim if succeeds { pins.all(pin => result.is_filled(pin.x, pin.y)) }
+
   var pinned = Grid.new(shape.width, shape.height)
   for pin in pins {
     if not shape.is_filled(pin.x, pin.y) { fail PinOutsideShape { pin } }

@@ -10,8 +10,16 @@ pub type Grid {
 
   // The rows, one after another, inside a frame of empty cells. The frame gives each of the grid's
   // cells eight neighbors at fixed offsets, so that no loop has a special case for the edges.
-  internal cells: List<Bool>,
+  internal readonly cells: List<Bool>,
 }
+  claim @cells.size == (@width + 2) * (@height + 2)
+
+  // The frame is empty. Without this, what's proved about `cells` might not hold of the picture.
+  claim every at, is_filled in @cells {
+    if is_filled {
+      @width + 2 <= at < @cells.size - (@width + 2) and 1 <= at % (@width + 2) <= @width
+    }
+  }
 
 Grid is Equal
 
@@ -83,6 +91,8 @@ pub fn Grid.set(edit self, x: Int, y: Int, is_filled: Bool) {
 
   @cells[@index_of(x, y)] = is_filled
 }
+
+internal fn Grid.clear(edit self, index: Int) { @cells[index] = false }
 
 // The distance in `cells` from a cell to the one below it.
 internal fn Grid.stride(self) -> Int { @width + 2 }

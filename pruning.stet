@@ -5,6 +5,7 @@ import ./grid { Grid }
 import ./hooks
 import ./neighborhood { Neighborhood }
 import ./thinning
+import ./topology { is_reduction, keeps_pins }
 import ./tracing { Centerline, Node, Point }
 
 // Traces thinned lines and prunes them, until they're both thin and free of whiskers.
@@ -14,17 +15,19 @@ internal fn prune(
   squared_clearances: [Int],
   ratio: F64,
 ) -> Centerline {
+  claim is_reduction(result.grid, old lines) and keeps_pins(result.grid, old lines, pins)
+
   var line = tracing.trace(lines, pins, squared_clearances)
   loop {
+    invariant is_reduction(line.grid, old lines) and keeps_pins(line.grid, old lines, pins)
+
     // Where a line ends is only known once its whiskers are gone, so hooks come after them.
     var cut = whisker_points(line, ratio)
     if cut.is_empty() { cut = hooks.points_to_cut(line, ratio) }
     if cut.is_empty() { return line }
 
     var grid = take line.grid
-    for point in cut {
-      remove_loose_end(edit grid, pins, grid.index_of(point.x, point.y))
-    }
+    remove_loose_ends(edit grid, pins, cut)
 
     // A junction that has lost a branch may be left as a spare corner. Peeling it changes lengths a
     // little, which is why there's another round.
@@ -86,9 +89,17 @@ fn spread_outward(edit is_marked: [Bool], candidates: [DeadEnd]) {
 // How far a dead end has to reach from a junction in order to stay.
 fn least_reach(junction: Node, ratio: F64) -> F64 { ratio * junction.point.width() }
 
-fn remove_loose_end(edit grid: Grid, pins: Grid, at: Int) {
-  // Whatever chose the cut, only the unpinned last cell of a line can go.
-  require grid.cells[at], not pins.cells[at], Neighborhood.of(grid, at).links().count_ones() == 1
+// Whatever chose the points, each can only go as the unpinned last cell of a line.
+fn remove_loose_ends(edit grid: Grid, pins: Grid, points: [Point]) {
+  claim is_reduction(grid, old grid) and keeps_pins(grid, old grid, pins)
 
-  grid.cells[at] = false
+  for point in points {
+    invariant is_reduction(grid, old grid) and keeps_pins(grid, old grid, pins)
+
+    at = grid.index_of(point.x, point.y)
+    is_loose_end = Neighborhood.of(grid, at).links().count_ones() == 1 and not pins.cells[at]
+    if not (is_loose_end and topology.remove_if_simple(edit grid, at)) {
+      panic("pruning chose a cell that isn't a loose end")
+    }
+  }
 }

@@ -54,6 +54,8 @@ pub fn Branch.length(self) -> F64 {
 // Makes a node of each pin, and of each cell that hasn't exactly two links, and follows the links
 // between them.
 internal fn trace(take lines: Grid, pins: Grid, squared_clearances: [Int]) -> Centerline {
+  claim identical(result.grid, old lines)
+
   var tracer = Tracer { lines, squared_clearances, links_left: List.filled(lines.cells.size, 0) }
   for at, is_filled in lines.cells {
     if not is_filled { continue }

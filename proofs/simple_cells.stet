@@ -1,0 +1,130 @@
+// Why emptying a simple cell keeps the number of pieces and holes.
+
+part of topology
+
+spec fn is_inside(cells: [Bool], stride: Int, at: Int) -> Bool {
+  stride >= 2 and stride < at < cells.size - stride - 1
+}
+
+spec fn around(cells: [Bool], stride: Int, at: Int) -> Neighborhood {
+  Neighborhood {
+    n: cells.get(at - stride) == true,
+    ne: cells.get(at - stride + 1) == true,
+    e: cells.get(at + 1) == true,
+    se: cells.get(at + stride + 1) == true,
+    s: cells.get(at + stride) == true,
+    sw: cells.get(at + stride - 1) == true,
+    w: cells.get(at - 1) == true,
+    nw: cells.get(at - stride - 1) == true,
+  }
+}
+
+// One of the cells that touch `at` and are filled, or are empty.
+spec fn mate(cells: [Bool], stride: Int, are_filled: Bool, at: Int) -> Int {
+  if cells.get(at - stride) == are_filled { return at - stride }
+  if cells.get(at + stride) == are_filled { return at + stride }
+  if cells.get(at - 1) == are_filled { return at - 1 }
+  if cells.get(at + 1) == are_filled { return at + 1 }
+  if cells.get(at - stride - 1) == are_filled { return at - stride - 1 }
+  if cells.get(at - stride + 1) == are_filled { return at - stride + 1 }
+  if cells.get(at + stride - 1) == are_filled { return at + stride - 1 }
+  at + stride + 1
+}
+
+proof fn has_mate(cells: [Bool], stride: Int, are_filled: Bool, at: Int) {
+  require is_inside(cells, stride, at), around(cells, stride, at).is_simple()
+
+  spec other = mate(cells, stride, are_filled, at)
+  claim 0 <= other < cells.size
+    and other != at
+    and cells[other] == are_filled
+    and touches(at, other, stride, are_filled)
+}
+
+proof fn mates_share_a_color(
+  cells: [Bool],
+  stride: Int,
+  are_filled: Bool,
+  at: Int,
+  colors: [Int],
+  other: Int,
+) {
+  require is_inside(cells, stride, at), around(cells, stride, at).is_simple()
+  require keeps_colors_apart(cells, stride, are_filled, colors)
+  require 0 <= other < cells.size,
+    cells[other] == are_filled,
+    touches(at, other, stride, are_filled)
+  claim colors[other] == colors[mate(cells, stride, are_filled, at)]
+}
+
+proof fn paints(cells: [Bool], stride: Int, are_filled: Bool, colors: List<Int>, count: Int) {
+  require keeps_colors_apart(cells, stride, are_filled, colors),
+    shows_colors(cells, are_filled, colors, count)
+  claim has_groups(cells, stride, are_filled, count)
+}
+
+proof fn joining_keeps_groups(cells: [Bool], stride: Int, are_filled: Bool, at: Int, count: Int) {
+  require is_inside(cells, stride, at),
+    around(cells, stride, at).is_simple(),
+    cells[at] != are_filled
+
+  spec joined = cells.with_item_at(at, are_filled)
+  claim has_groups(cells, stride, are_filled, count)
+    == has_groups(joined, stride, are_filled, count)
+
+  has_mate(cells, stride, are_filled, at)
+  spec other = mate(cells, stride, are_filled, at)
+  prove every colors: List<Int> {
+    if keeps_colors_apart(cells, stride, are_filled, colors)
+        and shows_colors(cells, are_filled, colors, count) {
+      has_groups(joined, stride, are_filled, count)
+    }
+  } by {
+    spec extended = colors.with_item_at(at, colors[other])
+    prove every b in 0..cells.size {
+      if cells[b] == are_filled and touches(at, b, stride, are_filled) {
+        colors[b] == colors[other]
+      }
+    } by {
+      mates_share_a_color(cells, stride, are_filled, at, colors, b)
+    }
+
+    prove keeps_colors_apart(joined, stride, are_filled, extended)
+    prove shows_colors(joined, are_filled, extended, count)
+    paints(joined, stride, are_filled, extended, count)
+  }
+
+  prove every colors: List<Int> {
+    if keeps_colors_apart(joined, stride, are_filled, colors)
+        and shows_colors(joined, are_filled, colors, count) {
+      has_groups(cells, stride, are_filled, count)
+    }
+  } by {
+    prove colors[at] == colors[other]
+    prove keeps_colors_apart(cells, stride, are_filled, colors)
+    prove shows_colors(cells, are_filled, colors, count)
+    paints(cells, stride, are_filled, colors, count)
+  }
+}
+
+proof fn removal_keeps_topology(before: Grid, after: Grid, at: Int) {
+  require is_inside(before.cells, before.stride(), at), before.cells[at]
+  require around(before.cells, before.stride(), at).is_simple()
+  require after.width == before.width, after.cells == before.cells.with_item_at(at, false)
+  claim has_same_pieces_and_holes(before, after)
+
+  spec stride = before.stride()
+  prove after.cells.with_item_at(at, true) == before.cells
+  prove around(after.cells, stride, at) == around(before.cells, stride, at)
+  prove every count: Int {
+    has_groups(before.cells, stride, true, count) == has_groups(after.cells, stride, true, count)
+  } by {
+    joining_keeps_groups(after.cells, stride, true, at, count)
+  }
+
+  prove every count: Int {
+    has_groups(before.cells, stride, false, count) == has_groups(after.cells, stride, false, count)
+  } by {
+    joining_keeps_groups(before.cells, stride, false, at, count)
+  }
+}
