@@ -37,6 +37,7 @@ pub fn find(shape: Grid, pins: [Cell] = [], whisker_ratio: WhiskerRatio = 1.0) -
   claim if succeeds { lies_within(result.grid, shape) }
   claim if succeeds { topology.has_same_pieces_and_holes(result.grid, shape) }
   claim if succeeds { pins.all(pin => result.grid.is_filled(pin.x, pin.y)) }
+  claim if succeeds { is_thinned(result.grid, pins) }
 
   pinned = pin_grid(shape, pins)
   squared_clearances = clearance.squared_clearances(shape)
@@ -51,6 +52,8 @@ pub fn thin(shape: Grid, pins: [Cell] = []) -> Grid fails PinOutsideShape {
   claim if succeeds { lies_within(result, shape) }
   claim if succeeds { topology.has_same_pieces_and_holes(result, shape) }
   claim if succeeds { pins.all(pin => result.is_filled(pin.x, pin.y)) }
+  claim if succeeds { is_thinned(result, pins) }
+  claim if succeeds and is_thinned(shape, pins) { result == shape }
 
   pinned = pin_grid(shape, pins)
   var lines = shape
@@ -66,11 +69,26 @@ spec fn lies_within(lines: Grid, shape: Grid) -> Bool {
   }
 }
 
+// Whether each filled cell is a pin, ends a line or holds something together.
+spec fn is_thinned(lines: Grid, pins: [Cell]) -> Bool {
+  every at in 0..lines.cells.size {
+    if thinning.is_spare_at(lines, at) { has_pin_at(lines, pins, at) }
+  }
+}
+
+spec fn has_pin_at(shape: Grid, pins: [Cell], at: Int) -> Bool {
+  any pin in pins { (pin.y + 1) * shape.stride() + pin.x + 1 == at }
+}
+
 // Returns a grid of the shape's size in which just the pins are filled.
 fn pin_grid(shape: Grid, pins: [Cell]) -> Grid fails PinOutsideShape {
   claim fails == pins.any(pin => not shape.is_filled(pin.x, pin.y))
   claim if succeeds {
     result.width == shape.width and result.height == shape.height
+  }
+
+  claim if succeeds {
+    every at in 0..result.cells.size { result.cells[at] == has_pin_at(shape, pins, at) }
   }
 
   claim if succeeds { pins.all(pin => result.is_filled(pin.x, pin.y)) }

@@ -24,6 +24,8 @@ internal data Neighborhood {
 }
 
 internal fn Neighborhood.of(grid: Grid, at: Int) -> Neighborhood {
+  claim result == around(grid.cells, grid.stride(), at)
+
   (above, below) = (at - grid.stride(), at + grid.stride())
   Neighborhood {
     n: grid.cells[above],
@@ -34,6 +36,20 @@ internal fn Neighborhood.of(grid: Grid, at: Int) -> Neighborhood {
     sw: grid.cells[below - 1],
     w: grid.cells[at - 1],
     nw: grid.cells[above - 1],
+  }
+}
+
+// The same for proofs, which need an answer at any position.
+internal spec fn around(cells: [Bool], stride: Int, at: Int) -> Neighborhood {
+  Neighborhood {
+    n: cells.get(at - stride) == true,
+    ne: cells.get(at - stride + 1) == true,
+    e: cells.get(at + 1) == true,
+    se: cells.get(at + stride + 1) == true,
+    s: cells.get(at + stride) == true,
+    sw: cells.get(at + stride - 1) == true,
+    w: cells.get(at - 1) == true,
+    nw: cells.get(at - stride - 1) == true,
   }
 }
 

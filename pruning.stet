@@ -16,10 +16,12 @@ internal fn prune(
   ratio: F64,
 ) -> Centerline {
   claim is_reduction(result.grid, old lines) and keeps_pins(result.grid, old lines, pins)
+  claim if thinning.is_thin(old lines, pins) { thinning.is_thin(result.grid, pins) }
 
   var line = tracing.trace(lines, pins, squared_clearances)
   loop {
     invariant is_reduction(line.grid, old lines) and keeps_pins(line.grid, old lines, pins)
+    invariant if thinning.is_thin(old lines, pins) { thinning.is_thin(line.grid, pins) }
 
     // Where a line ends is only known once its whiskers are gone, so hooks come after them.
     var cut = whisker_points(line, ratio)

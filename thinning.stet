@@ -1,19 +1,28 @@
 // Peels a shape from the outside in, until its lines are one cell thick.
 
 import ./grid { Grid }
-import ./neighborhood { Neighborhood, neighbors }
+import ./neighborhood { Neighborhood, around, neighbors }
 import ./topology { is_reduction, keeps_pins }
 
 // Empties spare cells until none is left, starting with those of the least depth. Cells that are
 // filled in `pins` stay. The depths decide where the lines run, but nothing else depends on them.
 internal fn peel(edit grid: Grid, pins: Grid, depths: [Int]) {
   claim is_reduction(grid, old grid) and keeps_pins(grid, old grid, pins)
+  claim is_thin(grid, pins)
+  claim if is_thin(old grid, pins) { grid == old grid }
 
   order = loose_cells_by_depth(grid, pins, depths)
   var front = Front { queue: [], is_resting: List.filled(grid.cells.size, false) }
   for position, at in order {
-    invariant is_reduction(grid, old grid) and keeps_pins(grid, old grid, pins)
-    invariant front.avoids(pins)
+    invariant is_progress(grid, old grid, pins)
+    invariant front.avoids(pins) and front.is_settled(grid)
+    invariant front.is_resting.size == grid.cells.size
+    invariant position < order.size or front.queue.is_empty()
+    invariant every cell in 0..grid.cells.size {
+      if grid.cells[cell] and not is_pinned(pins, cell) {
+        front.has(cell) or order[position..].has(cell)
+      }
+    }
 
     front.queue.push(at)
     is_layer_complete = position + 1 == order.size or depths[order[position + 1]] != depths[at]
@@ -21,9 +30,25 @@ internal fn peel(edit grid: Grid, pins: Grid, depths: [Int]) {
   }
 }
 
+// Whether there's nothing left to peel: every spare cell is pinned.
+internal spec fn is_thin(grid: Grid, pins: Grid) -> Bool {
+  every at in 0..grid.cells.size {
+    if is_spare_at(grid, at) { is_pinned(pins, at) }
+  }
+}
+
+internal spec fn is_spare_at(grid: Grid, at: Int) -> Bool {
+  grid.cells.get(at) == true and around(grid.cells, grid.stride(), at).is_spare()
+}
+
+spec fn is_pinned(pins: Grid, at: Int) -> Bool { pins.cells.get(at) == true }
+
 // Returns the cells that are filled and not pinned, outermost first.
 fn loose_cells_by_depth(grid: Grid, pins: Grid, depths: [Int]) -> List<Int> {
   claim are_unpinned(result, pins)
+  claim every at in 0..grid.cells.size {
+    if grid.cells[at] and not is_pinned(pins, at) { result.has(at) }
+  }
 
   var cells = List<Int>()
   for at, is_filled in grid.cells {
@@ -44,43 +69,67 @@ type Front {
   is_resting: List<Bool>,
 }
 
-spec fn Front.avoids(self, pins: Grid) -> Bool {
-  are_unpinned(@queue, pins) and every at, is_resting in @is_resting {
-    if is_resting { pins.cells.get(at) != true }
-  }
-}
-
-spec fn are_unpinned(cells: [Int], pins: Grid) -> Bool {
-  every at in cells { pins.cells.get(at) != true }
-}
-
 // Peels until none of the cells that have been reached is spare.
 fn Front.settle(edit self, edit grid: Grid, pins: Grid, depths: [Int]) {
-  proved require @avoids(pins)
-  claim @avoids(pins) and is_reduction(grid, old grid) and keeps_pins(grid, old grid, pins)
+  proved require @avoids(pins) and @is_settled(grid)
+  claim is_progress(grid, old grid, pins)
+  claim @avoids(pins) and @is_settled(grid) and @queue.is_empty() and @loses_none_of(old self, grid)
 
-  stride = grid.stride()
   while not @queue.is_empty() {
-    invariant @avoids(pins) and is_reduction(grid, old grid) and keeps_pins(grid, old grid, pins)
+    invariant is_progress(grid, old grid, pins)
+    invariant @avoids(pins) and @is_settled(grid) and @loses_none_of(old self, grid)
 
-    layer = replace(edit @queue, [])
-    for at in layer { @is_resting[at] = grid.cells[at] }
-
-    slopes = layer.filter(at => is_spare(grid, at) and has_deeper_neighbor(depths, at, stride))
-    @remove_together(edit grid, pins, slopes)
-
-    // What's left is on a ridge. Taking one side at a time leaves half of a ridge that's two cells
-    // thick, where taking its cells in any order could eat all of it from one end.
-    for side in [-stride, stride, -1, 1] {
-      invariant @avoids(pins) and is_reduction(grid, old grid) and keeps_pins(grid, old grid, pins)
-
-      exposed = layer.filter(at => is_spare(grid, at) and not grid.cells[at + side])
-      @remove_together(edit grid, pins, exposed)
-    }
+    @peel_layer(edit grid, pins, depths)
   }
 }
 
-fn is_spare(grid: Grid, at: Int) -> Bool { grid.cells[at] and Neighborhood.of(grid, at).is_spare() }
+// Gives each cell in the queue its look, and queues those that are woken meanwhile.
+fn Front.peel_layer(edit self, edit grid: Grid, pins: Grid, depths: [Int]) {
+  proved require @avoids(pins) and @is_settled(grid)
+  claim is_progress(grid, old grid, pins)
+  claim @avoids(pins) and @is_settled(grid) and @loses_none_of(old self, grid)
+
+  stride = grid.stride()
+  layer = replace(edit @queue, [])
+  for done, at in layer {
+    invariant @queue.is_empty() and @is_resting.size == (old self).is_resting.size
+    invariant every cell in 0..@is_resting.size {
+      @is_resting[cell]
+        == if layer[..done].has(cell) {
+          grid.cells.get(cell) == true
+        } else {
+          (old self).is_resting[cell]
+        }
+    }
+
+    @is_resting[at] = grid.cells[at]
+  }
+
+  slopes = layer.filter(at => is_spare(grid, at) and has_deeper_neighbor(depths, at, stride))
+  @remove_together(edit grid, pins, slopes)
+
+  // What's left is on a ridge. Taking one side at a time leaves half of a ridge that's two cells
+  // thick, where taking its cells in any order could eat all of it from one end.
+  sides = [-stride, stride, -1, 1]
+  for done, side in sides {
+    invariant is_progress(grid, old grid, pins)
+    invariant @avoids(pins) and @loses_none_of(old self, grid)
+    invariant every at in 0..@is_resting.size {
+      if @is_resting[at] and is_spare_at(grid, at) {
+        layer.has(at) and every i in 0..done { grid.cells.get(at + sides[i]) == true }
+      }
+    }
+
+    exposed = layer.filter(at => is_spare(grid, at) and not grid.cells[at + side])
+    @remove_together(edit grid, pins, exposed)
+  }
+}
+
+fn is_spare(grid: Grid, at: Int) -> Bool {
+  claim result == is_spare_at(grid, at)
+
+  grid.cells[at] and Neighborhood.of(grid, at).is_spare()
+}
 
 fn has_deeper_neighbor(depths: [Int], at: Int, stride: Int) -> Bool {
   neighbors(at, stride).any(neighbor => depths[neighbor] > depths[at])
@@ -91,10 +140,17 @@ fn has_deeper_neighbor(depths: [Int], at: Int, stride: Int) -> Bool {
 // whisker.
 fn Front.remove_together(edit self, edit grid: Grid, pins: Grid, cells: [Int]) {
   proved require @avoids(pins) and are_unpinned(cells, pins)
-  claim @avoids(pins) and is_reduction(grid, old grid) and keeps_pins(grid, old grid, pins)
+  proved require every at in cells { is_spare_at(grid, at) }
+  claim is_progress(grid, old grid, pins)
+  claim @avoids(pins) and @loses_none_of(old self, grid)
+  claim @rests_undisturbed(old self, grid, old grid)
+  claim every at in cells { not @rests_at(at) }
 
-  for at in cells {
-    invariant @avoids(pins) and is_reduction(grid, old grid) and keeps_pins(grid, old grid, pins)
+  for done, at in cells {
+    invariant is_progress(grid, old grid, pins)
+    invariant @avoids(pins) and @loses_none_of(old self, grid)
+    invariant @rests_undisturbed(old self, grid, old grid)
+    invariant every at_done in cells[..done] { not @rests_at(at_done) }
 
     if topology.remove_if_simple(edit grid, at) {
       @is_resting[at] = false
@@ -104,14 +160,73 @@ fn Front.remove_together(edit self, edit grid: Grid, pins: Grid, cells: [Int]) {
 }
 
 fn Front.wake_neighbors(edit self, at: Int, stride: Int) {
-  claim every pins: Grid {
-    if (old self).avoids(pins) { @avoids(pins) }
+  claim @is_resting.size == (old self).is_resting.size
+  claim every cell: Int { @has(cell) == (old self).has(cell) }
+  claim every cell: Int {
+    if @rests_at(cell) {
+      (old self).rests_at(cell) and not neighbors(at, stride).has(cell)
+    }
   }
 
-  for neighbor in neighbors(at, stride) {
+  for done, neighbor in neighbors(at, stride) {
+    invariant @is_resting.size == (old self).is_resting.size
+    invariant every cell: Int { @has(cell) == (old self).has(cell) }
+    invariant every cell: Int {
+      if @rests_at(cell) {
+        (old self).rests_at(cell) and not neighbors(at, stride)[..done].has(cell)
+      }
+    }
+
     if @is_resting[neighbor] {
       @is_resting[neighbor] = false
       @queue.push(neighbor)
+    }
+  }
+}
+
+// The terms of the proofs above.
+
+// What every step of peeling keeps true between the grid before it and the grid after.
+spec fn is_progress(after: Grid, before: Grid, pins: Grid) -> Bool {
+  is_reduction(after, before)
+    and keeps_pins(after, before, pins)
+    and (after == before or not is_thin(before, pins))
+}
+
+spec fn are_unpinned(cells: [Int], pins: Grid) -> Bool {
+  every at in cells { not is_pinned(pins, at) }
+}
+
+spec fn Front.rests_at(self, at: Int) -> Bool { @is_resting.get(at) == true }
+
+spec fn Front.has(self, at: Int) -> Bool { @rests_at(at) or @queue.has(at) }
+
+spec fn Front.avoids(self, pins: Grid) -> Bool {
+  every at: Int {
+    if @has(at) { not is_pinned(pins, at) }
+  }
+}
+
+spec fn Front.is_settled(self, grid: Grid) -> Bool {
+  every at in 0..@is_resting.size {
+    if @is_resting[at] { not is_spare_at(grid, at) }
+  }
+}
+
+// A cell leaves the front only by being emptied.
+spec fn Front.loses_none_of(self, earlier: Front, grid: Grid) -> Bool {
+  @is_resting.size == earlier.is_resting.size and every at in 0..grid.cells.size {
+    if grid.cells[at] and earlier.has(at) { @has(at) }
+  }
+}
+
+// A cell that's resting has rested all along, and nothing next to it has changed.
+spec fn Front.rests_undisturbed(self, earlier: Front, grid: Grid, before: Grid) -> Bool {
+  every at in 0..@is_resting.size {
+    if @is_resting[at] {
+      earlier.rests_at(at)
+        and grid.cells.get(at) == before.cells.get(at)
+        and around(grid.cells, grid.stride(), at) == around(before.cells, before.stride(), at)
     }
   }
 }

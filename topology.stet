@@ -3,12 +3,12 @@
 part proofs/simple_cells
 
 import ./grid { Grid }
-import ./neighborhood { Neighborhood }
+import ./neighborhood { Neighborhood, around }
 
 // Empties a filled cell if that splits no piece, erases none, and neither makes nor opens a hole.
 // Returns whether it did.
 internal fn remove_if_simple(edit grid: Grid, at: Int) -> Bool {
-  claim result == ((old grid).cells[at] and Neighborhood.of(old grid, at).is_simple())
+  claim result == ((old grid).cells[at] and around((old grid).cells, grid.stride(), at).is_simple())
   claim grid.cells
     == if result { (old grid).cells.with_item_at(at, false) } else { (old grid).cells }
   claim is_reduction(grid, old grid)

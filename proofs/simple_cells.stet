@@ -6,19 +6,6 @@ spec fn is_inside(cells: [Bool], stride: Int, at: Int) -> Bool {
   stride >= 2 and stride < at < cells.size - stride - 1
 }
 
-spec fn around(cells: [Bool], stride: Int, at: Int) -> Neighborhood {
-  Neighborhood {
-    n: cells.get(at - stride) == true,
-    ne: cells.get(at - stride + 1) == true,
-    e: cells.get(at + 1) == true,
-    se: cells.get(at + stride + 1) == true,
-    s: cells.get(at + stride) == true,
-    sw: cells.get(at + stride - 1) == true,
-    w: cells.get(at - 1) == true,
-    nw: cells.get(at - stride - 1) == true,
-  }
-}
-
 // One of the cells that touch `at` and are filled, or are empty.
 spec fn mate(cells: [Bool], stride: Int, are_filled: Bool, at: Int) -> Int {
   if cells.get(at - stride) == are_filled { return at - stride }
