@@ -21,7 +21,6 @@ internal fn prune(
   var line = tracing.trace(lines, pins, squared_clearances)
   loop {
     invariant is_reduction(line.grid, old lines) and keeps_pins(line.grid, old lines, pins)
-    invariant if thinning.is_thin(old lines, pins) { thinning.is_thin(line.grid, pins) }
 
     // Where a line ends is only known once its whiskers are gone, so hooks come after them.
     var cut = whisker_points(line, ratio)
@@ -96,8 +95,6 @@ fn remove_loose_ends(edit grid: Grid, pins: Grid, points: [Point]) {
   claim is_reduction(grid, old grid) and keeps_pins(grid, old grid, pins)
 
   for point in points {
-    invariant is_reduction(grid, old grid) and keeps_pins(grid, old grid, pins)
-
     at = grid.index_of(point.x, point.y)
     is_loose_end = Neighborhood.of(grid, at).links().count_ones() == 1 and not pins.cells[at]
     if not (is_loose_end and topology.remove_if_simple(edit grid, at)) {

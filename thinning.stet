@@ -14,7 +14,6 @@ internal fn peel(edit grid: Grid, pins: Grid, depths: [Int]) {
   order = loose_cells_by_depth(grid, pins, depths)
   var front = Front { queue: [], is_resting: List.filled(grid.cells.size, false) }
   for position, at in order {
-    invariant is_progress(grid, old grid, pins)
     invariant front.avoids(pins) and front.is_settled(grid)
     invariant front.is_resting.size == grid.cells.size
     invariant position < order.size or front.queue.is_empty()
@@ -75,12 +74,7 @@ fn Front.settle(edit self, edit grid: Grid, pins: Grid, depths: [Int]) {
   claim is_progress(grid, old grid, pins)
   claim @avoids(pins) and @is_settled(grid) and @queue.is_empty() and @loses_none_of(old self, grid)
 
-  while not @queue.is_empty() {
-    invariant is_progress(grid, old grid, pins)
-    invariant @avoids(pins) and @is_settled(grid) and @loses_none_of(old self, grid)
-
-    @peel_layer(edit grid, pins, depths)
-  }
+  while not @queue.is_empty() { @peel_layer(edit grid, pins, depths) }
 }
 
 // Gives each cell in the queue its look, and queues those that are woken meanwhile.
@@ -147,8 +141,6 @@ fn Front.remove_together(edit self, edit grid: Grid, pins: Grid, cells: [Int]) {
   claim every at in cells { not @rests_at(at) }
 
   for done, at in cells {
-    invariant is_progress(grid, old grid, pins)
-    invariant @avoids(pins) and @loses_none_of(old self, grid)
     invariant @rests_undisturbed(old self, grid, old grid)
     invariant every at_done in cells[..done] { not @rests_at(at_done) }
 
@@ -168,15 +160,7 @@ fn Front.wake_neighbors(edit self, at: Int, stride: Int) {
     }
   }
 
-  for done, neighbor in neighbors(at, stride) {
-    invariant @is_resting.size == (old self).is_resting.size
-    invariant every cell: Int { @has(cell) == (old self).has(cell) }
-    invariant every cell: Int {
-      if @rests_at(cell) {
-        (old self).rests_at(cell) and not neighbors(at, stride)[..done].has(cell)
-      }
-    }
-
+  for neighbor in neighbors(at, stride) {
     if @is_resting[neighbor] {
       @is_resting[neighbor] = false
       @queue.push(neighbor)

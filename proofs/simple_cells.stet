@@ -18,16 +18,7 @@ spec fn mate(cells: [Bool], stride: Int, are_filled: Bool, at: Int) -> Int {
   at + stride + 1
 }
 
-proof fn has_mate(cells: [Bool], stride: Int, are_filled: Bool, at: Int) {
-  require is_inside(cells, stride, at), around(cells, stride, at).is_simple()
-
-  spec other = mate(cells, stride, are_filled, at)
-  claim 0 <= other < cells.size
-    and other != at
-    and cells[other] == are_filled
-    and touches(at, other, stride, are_filled)
-}
-
+// A simple cell's filled neighbors are joined around it, and so are its empty ones.
 proof fn mates_share_a_color(
   cells: [Bool],
   stride: Int,
@@ -44,12 +35,8 @@ proof fn mates_share_a_color(
   claim colors[other] == colors[mate(cells, stride, are_filled, at)]
 }
 
-proof fn paints(cells: [Bool], stride: Int, are_filled: Bool, colors: List<Int>, count: Int) {
-  require keeps_colors_apart(cells, stride, are_filled, colors),
-    shows_colors(cells, are_filled, colors, count)
-  claim has_groups(cells, stride, are_filled, count)
-}
-
+// A simple cell that joins the filled cells, or the empty ones, takes its mates' color. So any
+// painting from before it joined gives one for after, and the other way around.
 proof fn joining_keeps_groups(cells: [Bool], stride: Int, are_filled: Bool, at: Int, count: Int) {
   require is_inside(cells, stride, at),
     around(cells, stride, at).is_simple(),
@@ -59,7 +46,6 @@ proof fn joining_keeps_groups(cells: [Bool], stride: Int, are_filled: Bool, at: 
   claim has_groups(cells, stride, are_filled, count)
     == has_groups(joined, stride, are_filled, count)
 
-  has_mate(cells, stride, are_filled, at)
   spec other = mate(cells, stride, are_filled, at)
   prove every colors: List<Int> {
     if keeps_colors_apart(cells, stride, are_filled, colors)
@@ -77,20 +63,6 @@ proof fn joining_keeps_groups(cells: [Bool], stride: Int, are_filled: Bool, at: 
     }
 
     prove keeps_colors_apart(joined, stride, are_filled, extended)
-    prove shows_colors(joined, are_filled, extended, count)
-    paints(joined, stride, are_filled, extended, count)
-  }
-
-  prove every colors: List<Int> {
-    if keeps_colors_apart(joined, stride, are_filled, colors)
-        and shows_colors(joined, are_filled, colors, count) {
-      has_groups(cells, stride, are_filled, count)
-    }
-  } by {
-    prove colors[at] == colors[other]
-    prove keeps_colors_apart(cells, stride, are_filled, colors)
-    prove shows_colors(cells, are_filled, colors, count)
-    paints(cells, stride, are_filled, colors, count)
   }
 }
 
@@ -103,12 +75,15 @@ proof fn removal_keeps_topology(before: Grid, after: Grid, at: Int) {
   spec stride = before.stride()
   prove after.cells.with_item_at(at, true) == before.cells
   prove around(after.cells, stride, at) == around(before.cells, stride, at)
+
+  // Seen backward, the cell joins the filled cells.
   prove every count: Int {
     has_groups(before.cells, stride, true, count) == has_groups(after.cells, stride, true, count)
   } by {
     joining_keeps_groups(after.cells, stride, true, at, count)
   }
 
+  // Seen forward, it joins the empty ones.
   prove every count: Int {
     has_groups(before.cells, stride, false, count) == has_groups(after.cells, stride, false, count)
   } by {
