@@ -1,7 +1,7 @@
 import centerline { Cell, Centerline, Grid, find, thin }
 import random
 import ../model
-import ../samples { Sample }
+import ../samples { Sample, Stroke }
 
 fn ends(line: Centerline) -> List<Cell> {
   line.nodes.filter(node => node.kind() == :end).map(node => node.point.cell())
@@ -166,4 +166,22 @@ fn expect_one_line_in_ribbon(seed: u64, ratio: F64) {
   // The unpruned line stops half a width from each end, and a whisker that's longer than its last
   // stretch may replace that. A whisker's length is at most 12, on a diagonal.
   expect ends(line).any(end => end.x <= 20) and ends(line).any(end => end.x >= 79)
+}
+
+test "a star keeps each of its long arms, at any angle" (turn: u8) {
+  arm_count = each(3, 4, 5)
+  arms = List.filled_by(arm_count, arm => {
+    angle = F64(Int(turn) + 360 * arm / arm_count).to_radians()
+    Stroke {
+      from: (25.0, 25.0),
+      to: (25.0 + 20.0 * angle.cos(), 25.0 + 20.0 * angle.sin()),
+      radius: 3.0,
+    }
+  })
+
+  tips = ends(find(Grid.filled_by(51, 51, (x, y) => arms.any(arm => arm.covers(x, y)))))
+  expect tips.size == arm_count
+  expect arms.all(
+    arm => tips.any(tip => (F64(tip.x) - arm.to.0).hypot(F64(tip.y) - arm.to.1) <= 4.0)
+  )
 }

@@ -1,0 +1,36 @@
+// Runs shapes of a million cells, in the forms that would show a slow or deep algorithm.
+
+import centerline { Grid }
+
+const side = 1000
+
+data WrongCount { shape: Text, branches: Int }
+
+fn check(name: Str, shape: Grid, ratio: F64, expected_branches: Int) {
+  start = Clock.monotonic()
+  branches = centerline.find(shape, whisker_ratio: ratio).branches.size
+  Console.print("{name}: {branches} branches in {Clock.monotonic() - start}")
+  if branches != expected_branches { fail WrongCount { shape: name, branches } }
+}
+
+fn is_in_ring(x: Int, y: Int) -> Bool { 100.0 < F64(x - 500).hypot(F64(y - 500)) < 490.0 }
+
+// One line that winds over the whole grid, with a tooth at every fourth cell.
+fn is_in_comb(x: Int, y: Int) -> Bool {
+  turn = if y / 5 % 2 == 0 { side - 1 } else { 0 }
+  y % 5 == 0 or x == turn or (y % 5 < 3 and x % 4 == 2 and x < side - 4)
+}
+
+fn main() {
+  check("thick ring", Grid.filled_by(side, side, is_in_ring), 1.0, 1)
+  check("comb", Grid.filled_by(side, side, is_in_comb), F64.infinity(), 1)
+  check("one row", Grid.filled_by(side * side, 1, (_, _) => true), 1.0, 1)
+
+  // The mesh has 100 lines each way, and each is cut in 101 by those that cross it.
+  check(
+    "mesh",
+    Grid.filled_by(side, side, (x, y) => 4 <= x % 10 <= 6 or 4 <= y % 10 <= 6),
+    0.0,
+    20_200,
+  )
+}
