@@ -17,3 +17,12 @@
 4. Pruning removes only dead-end branches, and never one that leads to a pin.
 5. Thinning a grid that's already thinned changes nothing.
 6. The clearance at each point is the true distance to the nearest empty cell.
+
+## Other rules that a user would notice
+- Junctions are single cells and aren't merged, so a crossing may be two junctions close together.
+- A line may have a kink of one cell where a whisker was. It isn't smoothed, since pruning adds no
+  cells.
+- A dead end that passes through a pin is kept beyond the pin too, apart from a hook or side twigs.
+- A line into a corner of 60 degrees or less is a taper and not a hook, and isn't trimmed.
+- A round blob becomes a dot, or a line of a few cells.
+- A negative or NaN ratio, or setting a cell outside the grid, is the caller's bug and panics.

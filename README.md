@@ -1,3 +1,102 @@
 # centerline
 
-Thins a filled shape on a grid to a branching centerline with local widths.
+A Stet package that thins a filled shape on a grid to a branching centerline with local widths. It
+prunes whiskers, and keeps every piece and every hole. Use it to turn a river, a root or a
+handwritten letter into lines.
+
+Add it to a project with `stet add PATH/TO/THIS/FOLDER shapes/centerline`, and then:
+
+```stet
+import shapes/centerline { Cell, Grid }
+
+fn main() {
+  shape = Grid.parse("""
+    ......#......
+    #############
+    #############
+    #############
+    #############
+    #############
+    """)
+
+  line = centerline.find(shape, pins: [Cell { x: 0, y: 3 }])
+  Console.print("{line.grid}")
+  for branch in line.branches {
+    widths = branch.points.map(point => point.width().to_fixed(0)).join(" ")
+    Console.print("length {branch.length().to_fixed(1)}, widths {widths}")
+  }
+}
+```
+
+The bump's whisker is pruned, and the line runs out to the pin:
+
+```text
+.............
+.............
+.............
+###########..
+.............
+.............
+length 10.0, widths 1 3 5 5 5 5 5 5 5 5 5
+```
+
+[demo/main.stet](demo/main.stet) does the same for a river with an island, and draws what was pruned.
+
+## Calls
+
+| Call | What it does |
+|-|-|
+| `find(shape, pins = [], whisker_ratio = 1.0)` | Thins and prunes, and returns a `Centerline`. |
+| `thin(shape, pins = [])` | Only thins, and returns a `Grid`. |
+| `Grid.filled_by(width, height, (x, y) => …)` | Makes a grid from your own data, such as an image's dark pixels. |
+| `Grid.parse(picture)` | Reads rows of `#` and `.`, which is also how a grid prints. |
+| `Grid.new(width, height)`, `set(x, y, is_filled)`, `is_filled(x, y)` | Make an empty grid, and write and read its cells. |
+
+Cell (0, 0) is at the top left, and everything outside the grid is empty. Filled cells are joined at
+sides and corners, and empty ones only at sides. A pin is a cell that the centerline has to include.
+If one isn't on a filled cell, `find` and `thin` fail with `PinOutsideShape`.
+
+| Type | What it has |
+|-|-|
+| `Centerline` | `nodes` and `branches`, and the same cells as a `grid`. |
+| `Node` | Its `point`, `is_pinned`, and the indexes of its `branches`. Its `kind()` is `:end`, `:junction`, `:dot` (no branches) or `:waypoint` (a pin in mid-line, or the start of a plain ring). |
+| `Branch` | The indexes of its nodes, `from` and `to`, its `points` from one to the other, a cell apart, and their `length()`. |
+| `Point` | `x`, `y`, and the `clearance` from its center to that of the shape's nearest empty cell. Its `width()` is `2 * clearance - 1`. |
+
+A line lies on cells, so where a shape is an even number of cells thick, it's half a cell off the
+middle and its width is one too few.
+
+## Pruning
+
+A dead end is a branch that leads to no loop and no pin. It's a whisker if its farthest tip is less
+than `whisker_ratio` times the shape's width from its junction. Whiskers go shortest first, until
+their junction is a plain line. Then, where a line's end swerves out to a corner of the shape, that
+hook is trimmed if it's as short.
+
+Raise the ratio for ragged shapes. At 0 nothing is pruned. At infinity, every side branch goes
+that doesn't lead to a loop or a pin, and a piece that has neither keeps its longest path.
+
+## Speed
+
+On one core, `find` takes about 2 seconds for 4096 by 4096 cells of solid or winding shapes. Random
+static of that size, which has five million branches, takes about 13 seconds and 3 GB.
+
+## What's proved
+
+For every shape, set of pins and ratio, if `thin` or `find` returns:
+
+- The grid that it returns lies within the shape.
+- That grid has exactly as many pieces and holes as the shape. The claim counts them from which
+  cells touch, and doesn't rely on the test that the code uses.
+- That grid has every pin. A call fails just when a pin isn't on the shape.
+- Thinning that grid again, with the same pins, changes nothing.
+
+## What's checked at run time, or only tested
+
+- Each cell that pruning cuts is checked, on every call, to be the unpinned last cell of a line.
+  What's left is then thinned again, which can take the corner that a whisker hung from. That loops
+  and the ways to pins lose nothing else is only tested, as is which dead ends count as short.
+- The graph is only tested: that it has each of the grid's cells, and the shape's pieces and holes.
+- Clearances are only tested, against a search of all the empty cells.
+- It's only tested that lines run down the middle, that `find` changes nothing in its own result,
+  and that calls end without a panic.
