@@ -34,7 +34,7 @@ internal fn points_to_cut(line: Centerline, ratio: F64) -> List<Point> {
 fn hook_size(points: [Point], ratio: F64) -> Int {
   var root = 0, root_length = 0.0, best_excess = 0.0, length = 0.0
   for i in 1..points.size {
-    length += if points[i].is_diagonal_to(points[i - 1]) { 2.0.sqrt() } else { 1.0 }
+    length += points[i].step_to(points[i - 1])
     excess = points[i].clearance - points[0].clearance - taper_fall * length
     if excess > best_excess { (root, root_length, best_excess) = (i, length, excess) }
   }

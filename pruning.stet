@@ -6,7 +6,7 @@ import ./hooks
 import ./neighborhood { Neighborhood }
 import ./thinning
 import ./topology { is_reduction, keeps_pins }
-import ./tracing { Centerline, Node, Point }
+import ./tracing { Centerline, Point }
 
 // Traces thinned lines and prunes them, until they're both thin and free of whiskers.
 internal fn prune(
@@ -41,29 +41,31 @@ internal fn prune(
 fn whisker_points(line: Centerline, ratio: F64) -> List<Point> {
   var cut = List<Point>()
   for dead_end in choose_cuts(line, ratio) {
-    branch = line.branches[dead_end.branch]
-    if branch.from == dead_end.outer {
-      cut.extend(branch.points[..branch.points.size - 1])
-    } else {
-      cut.append(branch.points[1..].reversed())
-    }
+    points = inward_points(line, dead_end)
+    cut.extend(points[..points.size - 1])
   }
 
   cut
 }
 
+fn inward_points(line: Centerline, dead_end: DeadEnd) -> List<Point> {
+  branch = line.branches[dead_end.branch]
+  if branch.from == dead_end.outer { branch.points } else { branch.points.reversed() }
+}
+
 // Returns the dead ends to cut, outermost first. The tables here are by a dead end's outer node.
 fn choose_cuts(line: Centerline, ratio: F64) -> List<DeadEnd> {
   candidates = dead_ends.find(line)
-  var is_whisker = List.filled(line.nodes.size, false)
-  for candidate in candidates {
-    base = line.nodes[candidate.base]
-    is_whisker[candidate.outer] =
-      base.kind() == :junction and candidate.reach < least_reach(base, ratio)
-  }
 
-  // A whisker's twigs are whiskers too, however thin the shape is where they fork.
-  spread_outward(edit is_whisker, candidates)
+  // Twigs are whiskers if they're short for a place further in, however thin it is where they fork.
+  var is_whisker = List.filled(line.nodes.size, false)
+  var has_short_twigs = List.filled(line.nodes.size, false)
+  for candidate in reverse candidates {
+    is_whisker[candidate.outer] = has_short_twigs[candidate.base]
+      or is_short(candidate.reach, line.nodes[candidate.base].point, ratio)
+    has_short_twigs[candidate.outer] =
+      is_whisker[candidate.outer] or has_short_end(line, candidate, ratio)
+  }
 
   // The shortest go first, and a node's last two branches are a line, which stays. So no cut
   // shortens the reach of what it hangs from, and a ragged line isn't eaten from its end.
@@ -76,19 +78,26 @@ fn choose_cuts(line: Centerline, ratio: F64) -> List<DeadEnd> {
     }
   }
 
-  spread_outward(edit is_cut, candidates)
+  for candidate in reverse candidates {
+    if is_cut[candidate.base] { is_cut[candidate.outer] = true }
+  }
+
   candidates.filter(candidate => is_cut[candidate.outer])
 }
 
-// Marks all that hangs from a marked node.
-fn spread_outward(edit is_marked: [Bool], candidates: [DeadEnd]) {
-  for candidate in reverse candidates {
-    if is_marked[candidate.base] { is_marked[candidate.outer] = true }
+// Whether the way from some point of a dead end to its farthest tip is short for that point.
+fn has_short_end(line: Centerline, dead_end: DeadEnd, ratio: F64) -> Bool {
+  points = inward_points(line, dead_end)
+  var reach = dead_end.reach
+  for i in reverse 1..points.size {
+    if is_short(reach, points[i], ratio) { return true }
+    reach -= points[i].step_to(points[i - 1])
   }
+
+  false
 }
 
-// How far a dead end has to reach from a junction in order to stay.
-fn least_reach(junction: Node, ratio: F64) -> F64 { ratio * junction.point.width() }
+fn is_short(reach: F64, from: Point, ratio: F64) -> Bool { reach < ratio * from.width() }
 
 // Whatever chose the points, each can only go as the unpinned last cell of a line.
 fn remove_loose_ends(edit grid: Grid, pins: Grid, points: [Point]) {

@@ -28,7 +28,12 @@ pub fn Point.cell(self) -> Cell { Cell { x: @x, y: @y } }
 // center.
 pub fn Point.width(self) -> F64 { 2.0 * @clearance - 1.0 }
 
-internal fn Point.is_diagonal_to(self, other: Point) -> Bool { @x != other.x and @y != other.y }
+fn Point.is_diagonal_to(self, other: Point) -> Bool { @x != other.x and @y != other.y }
+
+// The distance to a neighboring point.
+internal fn Point.step_to(self, other: Point) -> F64 {
+  if @is_diagonal_to(other) { 2.0.sqrt() } else { 1.0 }
+}
 
 pub fn Node.kind(self) -> NodeKind {
   match @branches.size {

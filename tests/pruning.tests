@@ -153,7 +153,7 @@ test "a ribbon with ragged edges becomes one line, which isn't eaten from its en
 }
 
 test "a line that runs out to a ragged corner has no fork there" {
-  expect_one_line_in_ribbon(2, 1.5)
+  expect_one_line_in_ribbon(each(2, 5897102615609788909), 1.5)
 }
 
 fn expect_one_line_in_ribbon(seed: u64, ratio: F64) {
