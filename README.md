@@ -78,8 +78,8 @@ that doesn't lead to a loop or a pin, and a piece that has neither keeps its lon
 
 ## Speed
 
-On one core, `find` takes about 2 seconds for 4096 by 4096 cells of solid or winding shapes. Random
-static of that size, which has five million branches, takes about 13 seconds and 3 GB.
+On one core, `find` takes 2 to 3 seconds for 4096 by 4096 cells of solid or winding shapes. Random
+static of that size, which has five million branches, takes 13 to 23 seconds and 3 GB.
 
 ## What's proved
 
