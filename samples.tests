@@ -1,5 +1,6 @@
 // Shapes for the other tests to try.
 
+import math { tau }
 import random
 import ./grid { Cell, Grid }
 import ./model
@@ -63,4 +64,27 @@ pub fn pins_in(shape: Grid, seed: u64) -> List<Cell> {
 // One of the 2^(width * height) grids of a size.
 pub fn numbered(width: Size, height: Size, bits: Int) -> Grid {
   Grid.filled_by(width, height, (x, y) => ((bits >> (y * width + x)) & 1) == 1)
+}
+
+// A long trunk with branches and twigs of all lengths, each no thicker than what it grows from.
+// Some of them cross. It's too large for the tests that search all of a grid's cells for each one.
+pub fn tree(seed: u64) -> Grid {
+  var rng = random.new(seed)
+  var limbs: List<Stroke> = [
+    Stroke { from: (4.0, 40.0), to: (195.0, 80.0 * rng.float()), radius: 0.6 + 3.0 * rng.float() },
+  ]
+
+  for _ in 0..=rng.below(15) {
+    parent = limbs[rng.below(limbs.size)]
+    (along, angle, length) = (rng.float(), tau * rng.float(), 2.0 + 70.0 * rng.float().powi(2))
+    x = parent.from.0 + along * (parent.to.0 - parent.from.0)
+    y = parent.from.1 + along * (parent.to.1 - parent.from.1)
+    limbs.push(Stroke {
+      from: (x, y),
+      to: (x + length * angle.cos(), y + length * angle.sin()),
+      radius: 0.6 + (parent.radius - 0.6) * rng.float(),
+    })
+  }
+
+  Grid.filled_by(200, 80, (x, y) => limbs.any(limb => limb.covers(x, y)))
 }

@@ -185,3 +185,40 @@ test "a star keeps each of its long arms, at any angle" (turn: u8) {
     arm => tips.any(tip => (F64(tip.x) - arm.to.0).hypot(F64(tip.y) - arm.to.1) <= 4.0)
   )
 }
+
+// A bar with five side branches, which are as thick as it is and stick out by `length`.
+fn comb(thickness: Size, length: Size) -> Grid {
+  Grid.filled_by(200, thickness + length, (x, y) => {
+    y < thickness or (30 <= x < 180 and x % 30 < thickness)
+  })
+}
+
+test "a comb keeps all of its long teeth, however far they are from its ends" {
+  (thickness, length) = (each(1, 3, 7), each(37, 150))
+  tips = ends(find(comb(thickness, length), whisker_ratio: each(0.5, 1.0, 3.0)))
+  expect tips.size == 7 and tips.count(tip => tip.y >= length) == 5
+}
+
+// Returns the cells of `whole` that can't be reached from `kept` in so many steps along it.
+fn cells_beyond(whole: Grid, kept: Grid, steps: Int) -> List<Cell> {
+  var front = model.cells_where(kept, true), far = Set.of(model.cells_where(whole, true))
+  for _ in 0..=steps {
+    front.retain(cell => far.swap_remove(cell))
+    front = front.flat_map(model.around)
+  }
+
+  far.keys()
+}
+
+test "nothing that's pruned is far from the line that's left" (seed: u64) {
+  shape = samples.tree(seed)
+  whole = find(shape, whisker_ratio: 0.0)
+  widest = whole.branches.flat_map(branch => branch.points.map(point => point.width())).max()
+    else panic("a tree has a trunk")
+
+  // A whisker is under `ratio` widths long, after the loss of a hook that's under one width long.
+  for ratio in [0.5, 1.0, 3.0] {
+    steps = ((ratio + 1.0) * widest).ceil().to_int() else panic("a width is finite")
+    expect cells_beyond(whole.grid, find(shape, [], ratio).grid, steps) == []
+  }
+}

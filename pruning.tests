@@ -1,0 +1,119 @@
+// Checks one round of cuts against README.md's rule, worked out from the graph by plain search.
+
+import ./centerline
+import ./samples { Sample }
+
+// A branch, taken from the node `near` to the node `far`.
+data Way { branch: Int, near: Int, far: Int }
+
+fn ways_from(line: Centerline, near: Int) -> List<Way> {
+  line.nodes[near].branches.map(branch => {
+    Way { branch, near, far: line.branches[branch].from + line.branches[branch].to - near }
+  })
+}
+
+fn ways_on(line: Centerline, way: Way) -> List<Way> {
+  ways_from(line, way.far).filter(next => next.branch != way.branch)
+}
+
+// Whether there's no loop and no pin beyond a way.
+fn leads_nowhere(line: Centerline, way: Way) -> Bool {
+  var seen = Set.of([way.near]), ways: List<Way> = [way]
+  while ways.pop() is some(next) {
+    if seen.has(next.far) or line.nodes[next.far].is_pinned { return false }
+    seen.add(next.far)
+    ways.extend(ways_on(line, next))
+  }
+
+  true
+}
+
+fn distance_to_farthest_tip(line: Centerline, way: Way) -> F64 {
+  beyond = ways_on(line, way).map(next => distance_to_farthest_tip(line, next)).max() else 0.0
+  line.branches[way.branch].length() + beyond
+}
+
+// Whether, from some point of a way, all that's beyond it is short for the width there.
+fn has_short_stretch(line: Centerline, way: Way, ratio: F64) -> Bool {
+  branch = line.branches[way.branch]
+  points = if branch.from == way.near { copy branch.points } else { branch.points.reversed() }
+  var distance = distance_to_farthest_tip(line, way)
+  for i in 0..points.size - 1 {
+    if distance < ratio * (2.0 * points[i].clearance - 1.0) { return true }
+    distance -= F64(points[i + 1].x - points[i].x).hypot(F64(points[i + 1].y - points[i].y))
+  }
+
+  false
+}
+
+// Whether a dead end is short for its own junction, or is a twig of a stretch that's short.
+fn is_whisker(line: Centerline, way: Way, dead_ends: [Way], ratio: F64) -> Bool {
+  if distance_to_farthest_tip(line, way) < ratio * line.nodes[way.near].point.width() {
+    return true
+  }
+
+  var twig = way
+  while dead_ends.first_where(other => other.far == twig.near) is some(stem) {
+    if has_short_stretch(line, stem, ratio) { return true }
+    twig = stem
+  }
+
+  false
+}
+
+fn way_of(dead_end: DeadEnd) -> Way {
+  Way { branch: dead_end.branch, near: dead_end.base, far: dead_end.outer }
+}
+
+// Returns the dead ends, once it's sure that they're the right ones.
+fn checked_dead_ends(line: Centerline) -> List<Way> {
+  found = dead_ends.find(line)
+  for dead_end in found {
+    expect ways_from(line, dead_end.base).has(way_of(dead_end))
+    expect leads_nowhere(line, way_of(dead_end))
+    expect (dead_end.reach - distance_to_farthest_tip(line, way_of(dead_end))).abs() < 1e-9
+  }
+
+  for node in 0..line.nodes.size {
+    for way in ways_from(line, node).filter(way => leads_nowhere(line, way)) {
+      expect found.count(dead_end => dead_end.branch == way.branch) == 1
+    }
+  }
+
+  found.map(way_of)
+}
+
+fn expect_just_whiskers_are_cut(shape: Grid, pin_seed: u64) {
+  line = centerline.find(shape, samples.pins_in(shape, pin_seed), 0.0)
+  ways = checked_dead_ends(line)
+
+  // No length is exactly these ratios times a width, so rounding can't decide a case.
+  for ratio in [0.503, 1.003, 3.003, 20.003, F64.infinity()] {
+    cuts = choose_cuts(line, ratio).map(way_of)
+    for way in ways {
+      left = ways_from(line, way.near).filter(other => cuts.all(cut => cut.branch != other.branch))
+      if not cuts.has(way) {
+        // A whisker only stays as the line's way on.
+        expect left.size <= 2 or not is_whisker(line, way, ways, ratio)
+        continue
+      }
+
+      expect is_whisker(line, way, ways, ratio)
+      if cuts.any(cut => cut.far == way.near) { continue }
+
+      // The junction that it's cut from is still a line, and has lost its shortest dead ends.
+      expect left.size >= 2
+      for kept in left.filter(other => ways.has(other)) {
+        expect distance_to_farthest_tip(line, way) < distance_to_farthest_tip(line, kept) + 1e-9
+      }
+    }
+  }
+}
+
+test "the whiskers of a small shape are cut, and nothing else" (sample: Sample, seed: u64) {
+  expect_just_whiskers_are_cut(sample.grid(), seed)
+}
+
+test "the whiskers of a long tree are cut, and nothing else" (seed: u64, pin_seed: u64) {
+  expect_just_whiskers_are_cut(samples.tree(seed), pin_seed)
+}
