@@ -1,3 +1,5 @@
+import random
+import ./grid { Cell }
 import ./model
 import ./samples { Sample }
 
@@ -13,5 +15,20 @@ test "each clearance is the distance to the nearest empty cell" (sample: Sample)
   empty = model.cells_where(shape, false)
   for cell in model.cells_where(shape, true) {
     expect squared[shape.index_of(cell.x, cell.y)] == model.squared_distance_to_nearest(cell, empty)
+  }
+}
+
+test "a thick shape's clearance is to its nearest edge or pinhole" (seed: u64) {
+  var rng = random.new(seed)
+  (width, height) = (100 + rng.below(100), 100 + rng.below(100))
+  holes = List.filled_by(rng.below(5), _ => Cell { x: rng.below(width), y: rng.below(height) })
+  shape = Grid.filled_by(width, height, (x, y) => not holes.has(Cell { x, y }))
+  squared = squared_clearances(shape)
+  for y in 0..height {
+    for x in 0..width {
+      edges = [Cell { x: -1, y }, Cell { x: width, y }, Cell { x, y: -1 }, Cell { x, y: height }]
+      expect squared[shape.index_of(x, y)]
+        == model.squared_distance_to_nearest(Cell { x, y }, holes + edges)
+    }
   }
 }

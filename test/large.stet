@@ -13,6 +13,14 @@ fn check(name: Str, shape: Grid, ratio: F64, expected_branches: Int) {
   if branches != expected_branches { fail WrongCount { shape: name, branches } }
 }
 
+data WrongClearance { clearances: List<F64> }
+
+fn check_solid_square() {
+  line = centerline.find(Grid.filled_by(side + 1, side + 1, (_, _) => true))
+  clearances = line.nodes.map(node => node.point.clearance)
+  if clearances != [F64(side / 2 + 1)] { fail WrongClearance { clearances } }
+}
+
 fn is_in_ring(x: Int, y: Int) -> Bool { 100.0 < F64(x - 500).hypot(F64(y - 500)) < 490.0 }
 
 // One line that winds over the whole grid, with a tooth at every fourth cell.
@@ -22,6 +30,7 @@ fn is_in_comb(x: Int, y: Int) -> Bool {
 }
 
 fn main() {
+  check_solid_square()
   check("thick ring", Grid.filled_by(side, side, is_in_ring), 1.0, 1)
   check("comb", Grid.filled_by(side, side, is_in_comb), F64.infinity(), 1)
   check("one row", Grid.filled_by(side * side, 1, (_, _) => true), 1.0, 1)

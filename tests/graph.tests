@@ -1,4 +1,4 @@
-import centerline { Cell, Centerline, Grid, NodeKind, find }
+import centerline { Cell, Centerline, Grid, NodeKind, Point, find }
 import ../model { Topology }
 import ../samples { Sample }
 
@@ -11,6 +11,29 @@ test "a bar is one branch between two ends, and as wide as the bar" {
   expect branch.points.map(point => point.cell()) == List.filled_by(5, i => Cell { x: i + 2, y: 2 })
   expect branch.points.all(point => point.clearance == 3.0 and point.width() == 5.0)
   expect branch.length() == 4.0
+}
+
+test "a thick bar's line is down its middle, and has its full width" {
+  half = each(20, 50, 150)
+  line = find(Grid.filled_by(2 * half + 11, 2 * half + 1, (_, _) => true))
+  expect line.branches.map(branch => branch.points)
+    == [List.filled_by(11, i => Point { x: half + i, y: half, clearance: F64(half + 1) })]
+}
+
+test "a solid 101 by 101 is a dot with a clearance of 51" {
+  line = find(Grid.filled_by(101, 101, (_, _) => true))
+  expect line.nodes.map(node => node.point) == [Point { x: 50, y: 50, clearance: 51.0 }]
+}
+
+test "a round blob of any size becomes one or two cells at its middle" {
+  (radius, offset) = (each(2, 3, 7, 20, 59), each(0.0, 0.3, 0.5))
+  middle = F64(radius + 1) + offset
+  side = 2 * radius + 4
+  disk =
+    Grid.filled_by(side, side, (x, y) => (F64(x) - middle).hypot(F64(y) - middle) <= F64(radius))
+  cells = model.cells_where(find(disk).grid, true)
+  expect 1 <= cells.size <= 2
+  expect cells.all(cell => (F64(cell.x) - middle).hypot(F64(cell.y) - middle) <= 1.5)
 }
 
 test "a Y is three branches at a junction" {
