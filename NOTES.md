@@ -9,6 +9,10 @@
   from may be a spare corner of the line that's left. Keeping that cell would give a centerline that
   changes when it's thinned again. So it goes with the whisker, as may a solid clump around it, and
   the line cuts the corner. Should it stay instead?
+- Is it all right that the limit between a taper and a hook, 60 degrees, is only sharp for a corner
+  that points along a row or a column? At other slants, the grid's steps can make one of 48 to 60
+  degrees lose a few cells (7 at most, where I measured). A margin for the steps stops that, but
+  leaves the hooks on narrow flat-ended strokes, so there's none.
 
 ## Rules that must always hold
 1. The centerline lies within my shape.
@@ -23,6 +27,9 @@
 - A line may have a kink of one cell where a whisker was. It isn't smoothed, since pruning adds no
   cells.
 - A dead end that passes through a pin is kept beyond the pin too, apart from a hook or side twigs.
-- A line into a corner of 60 degrees or less is a taper and not a hook, and isn't trimmed.
+- A line's end is a hook if it loses over half a cell of clearance for each cell of its length. A
+  line into a corner of 60 degrees or less doesn't, so it's a taper and isn't trimmed, but see the
+  open question on slanted corners.
+- A dead end is measured again once its hook is trimmed, and goes if it's short then.
 - A round blob becomes a dot, or a line of a few cells.
 - A negative or NaN ratio, or setting a cell outside the grid, is the caller's bug and panics.

@@ -10,6 +10,8 @@ expect "{Grid.parse("##.\n..#\n")}" == "##.\n..#"
 expect Grid.parse("") == Grid.new(0, 0)
 expect Grid.parse("##\n#") fails :uneven_row(1)
 expect Grid.parse("##\n#é") fails :unknown_mark(Cell { x: 1, y: 1 })
+expect "{PictureError.uneven_row(3)}" == "row 3 isn't as long as row 0"
+expect "{PictureError.unknown_mark(Cell { x: 1, y: 2 })}" == "the mark at (1, 2) is neither # nor ."
 
 test "setting a cell changes that cell alone" {
   (x, y) = (each(0..3), each(0..2))

@@ -42,6 +42,10 @@ test "a Y is three branches at a junction" {
   expect line.branches.map(branch => branch.length()) == [8.0.sqrt(), 8.0.sqrt(), 2.0]
 }
 
+test "an X is four branches at one junction" {
+  expect kinds(find(Grid.parse("#.#\n.#.\n#.#"))) == [:end, :end, :junction, :end, :end]
+}
+
 test "a ring is one branch from a waypoint back to it" {
   line = find(Grid.parse("###\n#.#\n###"))
   expect kinds(line) == [:waypoint] and line.nodes[0].branches == [0, 0]

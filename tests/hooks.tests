@@ -1,4 +1,5 @@
-import centerline { Cell, Grid, find }
+import centerline { Cell, Grid, find, thin }
+import ../model
 
 // Where a cell is along and across a line through the middle of a grid of 51 by 51.
 fn turned(x: Int, y: Int, degrees: Int) -> (F64, F64) {
@@ -46,4 +47,43 @@ test "a hook that ends at a pin stays" {
 test "a taper keeps its point, at any ratio" {
   wedge = Grid.filled_by(40, 21, (x, y) => 4 * (y - 10).abs() <= x)
   expect find(wedge, whisker_ratio: each(1.0, F64.infinity())).grid.is_filled(0, 10)
+}
+
+// A band that narrows to a corner of `opening` degrees, at about 22 cells from the grid's middle.
+fn pencil(opening: Int, degrees: Int) -> Grid {
+  slope = (F64(opening) / 2.0).to_radians().tan()
+  Grid.filled_by(51, 51, (x, y) => {
+    (along, across) = turned(x, y, degrees)
+    along < 22.0 and across.abs() <= min(10.0, (along + 22.0) * slope)
+  })
+}
+
+test "a corner of 45 degrees or less isn't trimmed, whichever way it points" {
+  opening = each(30, 45)
+  for degrees in 0..360 by 7 {
+    shape = pencil(opening, degrees)
+    tip = model.cells_where(thin(shape), true).min_by(cell => turned(cell.x, cell.y, degrees).0)
+      else panic("a pencil has a line")
+    expect find(shape).grid.is_filled(tip.x, tip.y)
+  }
+}
+
+test "along a row, a corner of 60 degrees keeps its line, and one of 65 loses it" {
+  opening = each(50, 60, 65, 75)
+  slope = (F64(opening) / 2.0).to_radians().tan()
+  shape = Grid.filled_by(120, 41, (x, y) => F64((y - 20).abs()) <= F64(x) * slope)
+  expect thin(shape).is_filled(0, 20)
+  line = find(shape)
+  expect List.filled_by(20, x => line.grid.is_filled(x, 20)) == List.filled(20, opening <= 60)
+}
+
+test "a dead end that's only long enough with its hook goes" {
+  // The bar is 13 wide. Its side branch is 20 or 23 long, but ends in a right angle.
+  tip = each(8, 11)
+  shape = Grid.filled_by(81, 40, (x, y) => {
+    y >= 27 or (y >= tip and (x - 40).abs() <= (y - tip - 1).clamp(0, 4))
+  })
+
+  expect thin(shape).is_filled(40, tip)
+  expect find(shape).branches.size == if tip == 8 { 3 } else { 1 }
 }

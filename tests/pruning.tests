@@ -1,4 +1,4 @@
-import centerline { Cell, Centerline, Grid, find, thin }
+import centerline { Cell, Centerline, Grid, WhiskerRatio, find, thin }
 import random
 import ../model
 import ../samples { Sample, Stroke }
@@ -17,6 +17,22 @@ test "a spur goes if it's shorter than the bar is wide, and stays if it's longer
   expect ends(find(bar_with_spur(6))).has(Cell { x: 20, y: 6 })
   expect ends(find(bar_with_spur(6), whisker_ratio: 2.0)).size == 2
 }
+
+test "by default, a spur stays from the moment that it's one width long" {
+  // The junction is 19 rows into the bar, where the width is 39.05. So the branch is 39 or 40 long.
+  spur = each(20, 21)
+  shape = Grid.filled_by(201, 70, (x, y) => y >= 29 or (x == 100 and y >= 29 - spur))
+  whole = find(shape, whisker_ratio: 0.0)
+  junction = whole.nodes.first_where(node => node.kind() == :junction) else panic("it has a spur")
+  expect junction.point.y == 48
+  expect ends(find(shape)).size == if spur == 21 { 3 } else { 2 }
+}
+
+test "the default ratio is 1" (sample: Sample) {
+  expect find(sample.grid()) == find(sample.grid(), whisker_ratio: 1.0)
+}
+
+test "a ratio can't be negative or NaN" { expect WhiskerRatio.of(each(-0.001, 0.0 / 0.0)) is none }
 
 test "a whisker that leads to a pin stays, wherever on it the pin is" {
   pin = Cell { x: 20, y: each(10, 11, 12) }

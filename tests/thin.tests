@@ -53,6 +53,9 @@ test "a pin that isn't on the shape is refused" {
   expect thin(Grid.parse("#."), [Cell { x: 0, y: 0 }, pin]) fails PinOutsideShape { pin }
 }
 
+expect "{PinOutsideShape { pin: Cell { x: 1, y: 2 } }}"
+  == "the pin at (1, 2) isn't on a filled cell"
+
 fn expect_rules_hold(shape: Grid, pins: [Cell]) {
   lines = thin(shape, pins)
   expect model.topology(lines) == model.topology(shape)

@@ -1,0 +1,35 @@
+import ./grid { Grid }
+import ./tracing { Branch, Node }
+
+// Returns the columns that are cut from a level line with these clearances and two loose ends.
+fn columns_cut(clearances: [F64], ratio: F64) -> List<Int> {
+  points = List.filled_by(clearances.size, x => Point { x, y: 0, clearance: clearances[x] })
+  line = Centerline {
+    grid: Grid.filled_by(points.size, 1, (_, _) => true),
+    nodes: [points[0], points[points.size - 1]].map(point => {
+      Node { point, is_pinned: false, branches: [0] }
+    }),
+    branches: [Branch { from: 0, to: 1, points }],
+  }
+
+  points_to_cut(line, ratio).map(point => point.x)
+}
+
+test "an end is a hook just if it loses over half a cell of clearance for each cell of length" {
+  expect columns_cut([1.0, 1.5, 2.0, 2.5, 3.0, 3.0], 1.0) == []
+  expect columns_cut([1.0, 1.5, 2.0, 2.5, 3.01, 3.0], 1.0) == [0, 1, 2, 3]
+}
+
+test "a hook stops where the line becomes a taper" {
+  expect columns_cut([1.0, 2.0, 3.0, 3.5, 4.0, 4.0], 1.0) == [0, 1]
+}
+
+test "a hook of exactly the least length stays" {
+  clearances = [1.0, 1.0, 2.0, 3.0, 4.5, 4.5, 4.6]
+  expect columns_cut(clearances, 0.5) == []
+  expect columns_cut(clearances, 0.501) == [0, 1, 2, 3]
+}
+
+test "hooks at both ends go from their tips inward, and leave the cell between them" {
+  expect columns_cut([1.0, 2.0, 3.0, 2.0, 1.0], 1.0) == [0, 1, 4, 3]
+}
