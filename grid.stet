@@ -82,6 +82,8 @@ Grid is Shown {
 }
 
 pub fn Grid.is_filled(self, x: Int, y: Int) -> Bool {
+  claim result == @has(x, y)
+
   0 <= x < @width and 0 <= y < @height and @cells[@index_of(x, y)]
 }
 
@@ -98,6 +100,13 @@ internal fn Grid.clear(edit self, index: Int) { @cells[index] = false }
 internal fn Grid.stride(self) -> Int { @width + 2 }
 
 internal fn Grid.index_of(self, x: Int, y: Int) -> Int { (y + 1) * @stride() + x + 1 }
+
+// `index_of` and `is_filled` for proofs, whose numbers have no limit.
+internal spec fn Grid.position(self, x: Int, y: Int) -> Int { (y + 1) * (@width + 2) + x + 1 }
+
+internal spec fn Grid.has(self, x: Int, y: Int) -> Bool {
+  0 <= x < @width and 0 <= y < @height and @cells.get(@position(x, y)) == true
+}
 
 internal fn Grid.cell_at(self, index: Int) -> Cell {
   Cell { x: index % @stride() - 1, y: index / @stride() - 1 }
