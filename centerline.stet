@@ -2,7 +2,10 @@
 
 pub module
 
+part proofs/points
+
 import ./clearance
+import ./graph_rules { draws_its_grid, is_measured, is_on, marks_pins, spot, takes_clearances_from }
 import ./grid
 import ./pruning
 import ./thinning
@@ -38,12 +41,18 @@ pub fn find(shape: Grid, pins: [Cell] = [], whisker_ratio: WhiskerRatio = 1.0) -
   claim if succeeds { topology.has_same_pieces_and_holes(result.grid, shape) }
   claim if succeeds { pins.all(pin => result.grid.is_filled(pin.x, pin.y)) }
   claim if succeeds { is_thinned(result.grid, pins) }
+  claim if succeeds { draws_its_grid(result) }
+  claim if succeeds { has_true_clearances(result, shape) }
+  claim if succeeds { has_pinned_nodes(result, pins) }
 
   pinned = pin_grid(shape, pins)
   squared_clearances = clearance.squared_clearances(shape)
   var lines = shape
   thinning.peel(edit lines, pinned, squared_clearances)
-  pruning.prune(lines, pinned, squared_clearances, whisker_ratio)
+  line = pruning.prune(lines, pinned, squared_clearances, whisker_ratio)
+  proof clearances_are_true(line, shape, squared_clearances)
+  proof pins_are_nodes(line, shape, pins, pinned)
+  line
 }
 
 // Thins a shape to lines that are one cell thick and run through each pin. Nothing is pruned.
@@ -67,6 +76,27 @@ spec fn lies_within(lines: Grid, shape: Grid) -> Bool {
       if lines.is_filled(x, y) { shape.is_filled(x, y) }
     }
   }
+}
+
+spec fn has_true_clearances(line: Centerline, shape: Grid) -> Bool {
+  (every node in line.nodes { has_true_clearance(node.point, shape) })
+    and every branch in line.branches {
+      every point in branch.points { has_true_clearance(point, shape) }
+    }
+}
+
+spec fn has_true_clearance(point: Point, shape: Grid) -> Bool {
+  shape.has(point.x, point.y) and any squared: Int {
+    clearance.is_squared_clearance(shape, point.x, point.y, squared)
+      and identical(point.clearance, F64(squared).sqrt())
+  }
+}
+
+// Whether each pin is a node, and just those nodes say that they're pinned.
+spec fn has_pinned_nodes(line: Centerline, pins: [Cell]) -> Bool {
+  (every pin in pins {
+    any node in line.nodes { node.point.cell() == pin }
+  }) and every node in line.nodes { node.is_pinned == pins.has(node.point.cell()) }
 }
 
 // Whether each filled cell is a pin, ends a line or holds something together.

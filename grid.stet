@@ -111,3 +111,10 @@ internal spec fn Grid.has(self, x: Int, y: Int) -> Bool {
 internal fn Grid.cell_at(self, index: Int) -> Cell {
   Cell { x: index % @stride() - 1, y: index / @stride() - 1 }
 }
+
+internal proof fn one_cell_per_position(grid: Grid, a: Cell, b: Cell) {
+  require grid.has(a.x, a.y), grid.has(b.x, b.y)
+  claim (grid.position(a.x, a.y) == grid.position(b.x, b.y)) == (a == b)
+
+  prove if grid.position(a.x, a.y) == grid.position(b.x, b.y) { a.y == b.y }
+}

@@ -76,7 +76,9 @@ internal fn Neighborhood.is_spare(self) -> Bool { @is_simple() and not @is_tip()
 // Linking all that touch would make loops with no hole in them. So there's no diagonal link where
 // two straight ones go around its corner, and none along the top of a filled square of four cells.
 internal fn Neighborhood.links(self) -> u8 {
-  is_linked = [
+  claim every direction in 0..8 { has_link(result, direction) == @is_linked(direction) }
+
+  is_drawn = [
     @nw and not (@n or @w),
     @n,
     @ne and not (@n or @e),
@@ -88,6 +90,63 @@ internal fn Neighborhood.links(self) -> u8 {
   ]
 
   var bits: u8 = 0
-  for direction in 0..8 { bits |= u8(is_linked[direction]) << direction }
+  for direction in 0..8 { bits |= u8(is_drawn[direction]) << direction }
   bits
+}
+
+// The same for proofs.
+internal spec fn Neighborhood.is_linked(self, direction: Int) -> Bool {
+  match direction {
+    0 => @nw and not @n and not @w
+    1 => @n
+    2 => @ne and not @n and not @e
+    3 => @w and not (@s and @sw)
+    4 => @e and not (@s and @se)
+    5 => @sw and not @s and not @w
+    6 => @s
+    7 => @se and not @s and not @e
+    else => false
+  }
+}
+
+internal spec fn has_link(links: u8, direction: Int) -> Bool {
+  opaque
+
+  0 <= direction < 8 and ((links >> direction) & 1) == 1
+}
+
+internal spec fn is_linked(grid: Grid, at: Int, direction: Int) -> Bool {
+  opaque
+
+  grid.cells.get(at) == true and around(grid.cells, grid.stride(), at).is_linked(direction)
+}
+
+// How far it is in a grid's cells to each of `neighbors`.
+internal spec fn offset(grid: Grid, direction: Int) -> Int {
+  opaque
+
+  stride = grid.width + 2
+  match direction {
+    0 => -stride - 1
+    1 => -stride
+    2 => -stride + 1
+    3 => -1
+    4 => 1
+    5 => stride - 1
+    6 => stride
+    else => stride + 1
+  }
+}
+
+internal spec fn link_count(grid: Grid, at: Int) -> Int {
+  opaque
+
+  Int(is_linked(grid, at, 0))
+    + Int(is_linked(grid, at, 1))
+    + Int(is_linked(grid, at, 2))
+    + Int(is_linked(grid, at, 3))
+    + Int(is_linked(grid, at, 4))
+    + Int(is_linked(grid, at, 5))
+    + Int(is_linked(grid, at, 6))
+    + Int(is_linked(grid, at, 7))
 }

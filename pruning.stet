@@ -1,6 +1,7 @@
 // Cuts off whiskers: dead ends that are short for the shape's width at their junction.
 
 import ./dead_ends { DeadEnd }
+import ./graph_rules { draws_its_grid, marks_pins, takes_clearances_from }
 import ./grid { Grid }
 import ./hooks
 import ./neighborhood { Neighborhood }
@@ -17,10 +18,14 @@ internal fn prune(
 ) -> Centerline {
   claim is_reduction(result.grid, old lines) and keeps_pins(result.grid, old lines, pins)
   claim if thinning.is_thin(old lines, pins) { thinning.is_thin(result.grid, pins) }
+  claim draws_its_grid(result) and marks_pins(result, pins)
+  claim takes_clearances_from(result, squared_clearances)
 
   var line = tracing.trace(lines, pins, squared_clearances)
   loop {
     invariant is_reduction(line.grid, old lines) and keeps_pins(line.grid, old lines, pins)
+    invariant draws_its_grid(line) and marks_pins(line, pins)
+    invariant takes_clearances_from(line, squared_clearances)
 
     // Where a line ends is only known once its whiskers are gone, so hooks come after them.
     var cut = whisker_points(line, ratio)
