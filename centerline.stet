@@ -41,15 +41,20 @@ pub fn find(shape: Grid, pins: [Cell] = [], whisker_ratio: WhiskerRatio = 1.0) -
   claim if succeeds { topology.has_same_pieces_and_holes(result.grid, shape) }
   claim if succeeds { pins.all(pin => result.grid.is_filled(pin.x, pin.y)) }
   claim if succeeds { is_thinned(result.grid, pins) }
+  claim if succeeds and thin(shape, pins) returns whole {
+    lies_within(result.grid, whole) and topology.lacks_only_dead_ends(result.grid, whole)
+  }
+
   claim if succeeds { draws_its_grid(result) }
   claim if succeeds { has_true_clearances(result, shape) }
   claim if succeeds { has_pinned_nodes(result, pins) }
 
   pinned = pin_grid(shape, pins)
   squared_clearances = clearance.squared_clearances(shape)
-  var lines = shape
-  thinning.peel(edit lines, pinned, squared_clearances)
+  lines = peeled(shape, pinned, squared_clearances)
+  spec unpruned = lines
   line = pruning.prune(lines, pinned, squared_clearances, whisker_ratio)
+  proof topology.reduction_lacks_only_dead_ends(line.grid, unpruned)
   proof clearances_are_true(line, shape, squared_clearances)
   proof pins_are_nodes(line, shape, pins, pinned)
   line
@@ -64,9 +69,12 @@ pub fn thin(shape: Grid, pins: [Cell] = []) -> Grid fails PinOutsideShape {
   claim if succeeds { is_thinned(result, pins) }
   claim if succeeds and is_thinned(shape, pins) { result == shape }
 
-  pinned = pin_grid(shape, pins)
+  peeled(shape, pin_grid(shape, pins), clearance.squared_clearances(shape))
+}
+
+fn peeled(shape: Grid, pinned: Grid, squared_clearances: [Int]) -> Grid {
   var lines = shape
-  thinning.peel(edit lines, pinned, clearance.squared_clearances(shape))
+  thinning.peel(edit lines, pinned, squared_clearances)
   lines
 }
 
@@ -88,7 +96,7 @@ spec fn has_true_clearances(line: Centerline, shape: Grid) -> Bool {
 spec fn has_true_clearance(point: Point, shape: Grid) -> Bool {
   shape.has(point.x, point.y) and any squared: Int {
     clearance.is_squared_clearance(shape, point.x, point.y, squared)
-      and identical(point.clearance, F64(squared).sqrt())
+      and graph_rules.is_root(point.clearance, squared)
   }
 }
 

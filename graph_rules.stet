@@ -151,7 +151,15 @@ internal spec fn takes_clearances_from(line: Centerline, squares: [Int]) -> Bool
 internal spec fn is_measured(grid: Grid, squares: [Int], point: Point) -> Bool {
   opaque
 
-  squares.get(spot(grid, point)) is some(square) and identical(point.clearance, F64(square).sqrt())
+  squares.get(spot(grid, point)) is some(square) and is_root(point.clearance, square)
+}
+
+internal spec fn is_root(root: F64, square: Int) -> Bool {
+  opaque
+
+  claim if result { Int.min_value() <= square <= Int.max_value() }
+
+  Int.min_value() <= square <= Int.max_value() and identical(root, F64(square).sqrt())
 }
 
 // Whether each filled cell of `pins` that's on the line is a pinned node, and no other node is one.

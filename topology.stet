@@ -16,10 +16,11 @@ internal fn remove_if_simple(edit grid: Grid, at: Int) -> Bool {
   if not (grid.cells[at] and Neighborhood.of(grid, at).is_simple()) { return false }
   grid.clear(at)
   proof removal_keeps_topology(old grid, grid, at)
+  proof removal_keeps_groups(old grid, grid, at)
   true
 }
 
-// Whether `lines` lies within `shape`, and has exactly as many pieces and holes.
+// Whether `lines` lies within `shape`, and has the same pieces and holes.
 internal spec fn is_reduction(lines: Grid, shape: Grid) -> Bool {
   lines.width == shape.width
     and lines.height == shape.height
@@ -28,6 +29,67 @@ internal spec fn is_reduction(lines: Grid, shape: Grid) -> Bool {
       if lines.cells[at] { shape.cells[at] }
     })
     and has_same_pieces_and_holes(lines, shape)
+    and keeps_groups(lines.cells, shape.cells, shape.stride(), true)
+    and keeps_groups(lines.cells, shape.cells, shape.stride(), false)
+}
+
+// Whether each cell that `lines` has lost from `whole` was on no loop, and wasn't the only way
+// between two cells that are left.
+internal spec fn lacks_only_dead_ends(lines: Grid, whole: Grid) -> Bool {
+  lines.cells.size == whole.cells.size and every at, was_filled in whole.cells {
+    if was_filled and not lines.cells[at] {
+      not is_on_loop(whole, at) and not is_only_way(whole, at, lines)
+    }
+  }
+}
+
+// A cell of a loop lies between two holes, or between a hole and the outside.
+spec fn is_on_loop(grid: Grid, at: Int) -> Bool {
+  any a in 0..grid.cells.size {
+    any b in 0..grid.cells.size {
+      not grid.cells[a]
+        and not grid.cells[b]
+        and touches(at, a, grid.stride(), false)
+        and touches(at, b, grid.stride(), false)
+        and not are_joined(grid.cells, grid.stride(), false, a, b)
+    }
+  }
+}
+
+// Whether, without the cell at `at`, two of the cells of `kept` would come apart in `grid`.
+spec fn is_only_way(grid: Grid, at: Int, kept: Grid) -> Bool {
+  0 <= at < grid.cells.size and any a in 0..kept.cells.size {
+    any b in 0..kept.cells.size {
+      kept.cells[a]
+        and kept.cells[b]
+        and are_joined(grid.cells, grid.stride(), true, a, b)
+        and not are_joined(grid.cells.with_item_at(at, false), grid.stride(), true, a, b)
+    }
+  }
+}
+
+// Whether cells that are filled in both grids, or empty in both, are joined in one just if they are
+// in the other.
+spec fn keeps_groups(after: [Bool], before: [Bool], stride: Int, are_filled: Bool) -> Bool {
+  after.size == before.size and every a in 0..after.size {
+    every b in 0..after.size {
+      if after[a] == are_filled
+          and before[a] == are_filled
+          and after[b] == are_filled
+          and before[b] == are_filled {
+        are_joined(after, stride, are_filled, a, b) == are_joined(before, stride, are_filled, a, b)
+      }
+    }
+  }
+}
+
+// Two cells are in one group if no painting can give them different colors.
+spec fn are_joined(cells: [Bool], stride: Int, are_filled: Bool, a: Int, b: Int) -> Bool {
+  opaque
+
+  every colors: List<Int> {
+    if keeps_colors_apart(cells, stride, are_filled, colors) { colors.get(a) == colors.get(b) }
+  }
 }
 
 // Whether each cell that's filled in both `shape` and `pins` is still filled in `lines`.

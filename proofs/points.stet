@@ -9,6 +9,7 @@ proof fn clearance_is_true(lines: Grid, shape: Grid, squares: [Int], point: Poin
 
   prove spot(lines, point) == shape.position(point.x, point.y) and shape.has(point.x, point.y)
   prove clearance.is_squared_clearance(shape, point.x, point.y, squares[spot(lines, point)])
+  prove graph_rules.is_root(point.clearance, squares[spot(lines, point)])
 }
 
 proof fn clearances_are_true(line: Centerline, shape: Grid, squares: [Int]) {

@@ -35,8 +35,29 @@ proof fn mates_share_a_color(
   claim colors[other] == colors[mate(cells, stride, are_filled, at)]
 }
 
-// A simple cell that joins the filled cells, or the empty ones, takes its mates' color. So any
-// painting from before it joined gives one for after, and the other way around.
+// A simple cell that joins the filled cells, or the empty ones, can take its mates' color.
+proof fn mates_color_fits(cells: [Bool], stride: Int, are_filled: Bool, at: Int, colors: [Int]) {
+  require is_inside(cells, stride, at),
+    around(cells, stride, at).is_simple(),
+    cells[at] != are_filled
+  require keeps_colors_apart(cells, stride, are_filled, colors)
+
+  spec color = colors[mate(cells, stride, are_filled, at)]
+  claim keeps_colors_apart(
+    cells.with_item_at(at, are_filled),
+    stride,
+    are_filled,
+    colors.with_item_at(at, color),
+  )
+
+  prove every b in 0..cells.size {
+    if cells[b] == are_filled and touches(at, b, stride, are_filled) { colors[b] == color }
+  } by {
+    mates_share_a_color(cells, stride, are_filled, at, colors, b)
+  }
+}
+
+// So any painting from before it joined gives one for after, and the other way around.
 proof fn joining_keeps_groups(cells: [Bool], stride: Int, are_filled: Bool, at: Int, count: Int) {
   require is_inside(cells, stride, at),
     around(cells, stride, at).is_simple(),
@@ -46,23 +67,13 @@ proof fn joining_keeps_groups(cells: [Bool], stride: Int, are_filled: Bool, at: 
   claim has_groups(cells, stride, are_filled, count)
     == has_groups(joined, stride, are_filled, count)
 
-  spec other = mate(cells, stride, are_filled, at)
   prove every colors: List<Int> {
     if keeps_colors_apart(cells, stride, are_filled, colors)
         and shows_colors(cells, are_filled, colors, count) {
       has_groups(joined, stride, are_filled, count)
     }
   } by {
-    spec extended = colors.with_item_at(at, colors[other])
-    prove every b in 0..cells.size {
-      if cells[b] == are_filled and touches(at, b, stride, are_filled) {
-        colors[b] == colors[other]
-      }
-    } by {
-      mates_share_a_color(cells, stride, are_filled, at, colors, b)
-    }
-
-    prove keeps_colors_apart(joined, stride, are_filled, extended)
+    mates_color_fits(cells, stride, are_filled, at, colors)
   }
 }
 
@@ -88,5 +99,115 @@ proof fn removal_keeps_topology(before: Grid, after: Grid, at: Int) {
     has_groups(before.cells, stride, false, count) == has_groups(after.cells, stride, false, count)
   } by {
     joining_keeps_groups(before.cells, stride, false, at, count)
+  }
+}
+
+// With fewer cells to paint, a painting still keeps its colors apart.
+proof fn more_cells_stay_joined(
+  fewer: [Bool],
+  more: [Bool],
+  stride: Int,
+  are_filled: Bool,
+  a: Int,
+  b: Int,
+) {
+  require fewer.size == more.size,
+    every at, cell in fewer { cell != are_filled or more[at] == are_filled }
+  claim if are_joined(fewer, stride, are_filled, a, b) {
+    are_joined(more, stride, are_filled, a, b)
+  }
+
+  prove every colors: List<Int> {
+    if keeps_colors_apart(more, stride, are_filled, colors) {
+      keeps_colors_apart(fewer, stride, are_filled, colors)
+    }
+  }
+}
+
+proof fn joining_joins_no_others(
+  cells: [Bool],
+  stride: Int,
+  are_filled: Bool,
+  at: Int,
+  a: Int,
+  b: Int,
+) {
+  require is_inside(cells, stride, at),
+    around(cells, stride, at).is_simple(),
+    cells[at] != are_filled
+  require a != at, b != at
+
+  spec joined = cells.with_item_at(at, are_filled)
+  claim are_joined(cells, stride, are_filled, a, b) == are_joined(joined, stride, are_filled, a, b)
+
+  more_cells_stay_joined(cells, joined, stride, are_filled, a, b)
+  prove every colors: List<Int> {
+    if keeps_colors_apart(cells, stride, are_filled, colors)
+        and are_joined(joined, stride, are_filled, a, b) {
+      colors.get(a) == colors.get(b)
+    }
+  } by {
+    mates_color_fits(cells, stride, are_filled, at, colors)
+    spec extended = colors.with_item_at(at, colors[mate(cells, stride, are_filled, at)])
+    prove extended.get(a) == extended.get(b)
+  }
+}
+
+proof fn removal_keeps_groups(before: Grid, after: Grid, at: Int) {
+  require is_inside(before.cells, before.stride(), at), before.cells[at]
+  require around(before.cells, before.stride(), at).is_simple()
+  require after.width == before.width, after.cells == before.cells.with_item_at(at, false)
+
+  spec stride = before.stride()
+  claim keeps_groups(after.cells, before.cells, stride, true)
+  claim keeps_groups(after.cells, before.cells, stride, false)
+
+  prove after.cells.with_item_at(at, true) == before.cells
+  prove around(after.cells, stride, at) == around(before.cells, stride, at)
+  prove every a in 0..after.cells.size {
+    every b in 0..after.cells.size {
+      if a != at and b != at {
+        are_joined(after.cells, stride, true, a, b) == are_joined(before.cells, stride, true, a, b)
+          and are_joined(after.cells, stride, false, a, b)
+            == are_joined(before.cells, stride, false, a, b)
+      }
+    }
+  } by {
+    joining_joins_no_others(after.cells, stride, true, at, a, b)
+    joining_joins_no_others(before.cells, stride, false, at, a, b)
+  }
+}
+
+// Losing a cell of a loop would join two holes, and losing the only way would split a piece.
+internal proof fn reduction_lacks_only_dead_ends(lines: Grid, whole: Grid) {
+  require is_reduction(lines, whole)
+  claim lacks_only_dead_ends(lines, whole)
+
+  spec stride = whole.stride()
+  spec size = whole.cells.size
+  prove every at in 0..size {
+    every a in 0..size {
+      every b in 0..size {
+        if not lines.cells[at]
+            and not whole.cells[a]
+            and not whole.cells[b]
+            and touches(at, a, stride, false)
+            and touches(at, b, stride, false) {
+          are_joined(lines.cells, stride, false, a, b)
+        }
+      }
+    }
+  }
+
+  prove every at in 0..size {
+    every a in 0..size {
+      every b in 0..size {
+        if not lines.cells[at] and are_joined(lines.cells, stride, true, a, b) {
+          are_joined(whole.cells.with_item_at(at, false), stride, true, a, b)
+        }
+      }
+    }
+  } by {
+    more_cells_stay_joined(lines.cells, whole.cells.with_item_at(at, false), stride, true, a, b)
   }
 }
