@@ -45,7 +45,10 @@ pub fn find(shape: Grid, pins: [Cell] = [], whisker_ratio: WhiskerRatio = 1.0) -
     lies_within(result.grid, whole) and topology.lacks_only_dead_ends(result.grid, whole)
   }
 
-  claim if succeeds { draws_its_grid(result) }
+  claim if succeeds {
+    draws_its_grid(result) and graph_rules.has_pieces_of(result, shape)
+  }
+
   claim if succeeds { has_true_clearances(result, shape) }
   claim if succeeds { has_pinned_nodes(result, pins) }
 
@@ -55,6 +58,7 @@ pub fn find(shape: Grid, pins: [Cell] = [], whisker_ratio: WhiskerRatio = 1.0) -
   spec unpruned = lines
   line = pruning.prune(lines, pinned, squared_clearances, whisker_ratio)
   proof topology.reduction_lacks_only_dead_ends(line.grid, unpruned)
+  proof graph_rules.graph_has_its_grids_pieces(line)
   proof clearances_are_true(line, shape, squared_clearances)
   proof pins_are_nodes(line, shape, pins, pinned)
   line

@@ -1,7 +1,10 @@
-// What it means for a graph to draw a grid. This file only has terms for claims.
+// What it means for a graph to draw a grid. Nothing here is ever run.
+
+part proofs/graph_pieces
 
 import ./grid { Grid }
 import ./neighborhood { is_linked, link_count, offset }
+import ./topology { has_groups, keeps_colors_apart, shows_color, shows_colors, touches }
 import ./tracing { Branch, Centerline, Node, Point }
 
 // Whether the nodes and branches draw exactly the cells of the line's grid.
@@ -13,6 +16,27 @@ internal spec fn draws_its_grid(line: Centerline) -> Bool {
     and repeats_no_cell(line.grid, line.nodes, line.branches)
     and has_every_cell(line)
     and has_every_link(line)
+}
+
+// Whether the graph falls into exactly as many pieces as a grid's filled cells do.
+internal spec fn has_pieces_of(line: Centerline, grid: Grid) -> Bool {
+  every count: Int {
+    has_pieces(line, count) == has_groups(grid.cells, grid.stride(), true, count)
+  }
+}
+
+// Whether the nodes can be painted in `count` colors with no branch between two colors.
+spec fn has_pieces(line: Centerline, count: Int) -> Bool {
+  opaque
+
+  any colors: List<Int> {
+    paints_nodes(line, colors) and every color in 0..count { colors.has(color) }
+  }
+}
+
+spec fn paints_nodes(line: Centerline, colors: [Int]) -> Bool {
+  colors.size == line.nodes.size
+    and every branch in line.branches { colors.get(branch.from) == colors.get(branch.to) }
 }
 
 // Where a point is in a grid's cells.

@@ -111,7 +111,7 @@ internal spec fn has_same_pieces_and_holes(a: Grid, b: Grid) -> Bool {
 
 // Whether the filled cells, or the empty ones, make at least `count` groups. They do if they can be
 // painted in that many colors with no two colors touching.
-spec fn has_groups(cells: [Bool], stride: Int, are_filled: Bool, count: Int) -> Bool {
+internal spec fn has_groups(cells: [Bool], stride: Int, are_filled: Bool, count: Int) -> Bool {
   opaque
 
   any colors: List<Int> {
@@ -120,7 +120,12 @@ spec fn has_groups(cells: [Bool], stride: Int, are_filled: Bool, count: Int) -> 
   }
 }
 
-spec fn keeps_colors_apart(cells: [Bool], stride: Int, are_filled: Bool, colors: [Int]) -> Bool {
+internal spec fn keeps_colors_apart(
+  cells: [Bool],
+  stride: Int,
+  are_filled: Bool,
+  colors: [Int],
+) -> Bool {
   colors.size == cells.size and every a in 0..cells.size {
     every b in 0..cells.size {
       if cells[a] == are_filled and cells[b] == are_filled and touches(a, b, stride, are_filled) {
@@ -130,17 +135,17 @@ spec fn keeps_colors_apart(cells: [Bool], stride: Int, are_filled: Bool, colors:
   }
 }
 
-spec fn shows_colors(cells: [Bool], are_filled: Bool, colors: [Int], count: Int) -> Bool {
+internal spec fn shows_colors(cells: [Bool], are_filled: Bool, colors: [Int], count: Int) -> Bool {
   every color in 0..count { shows_color(cells, are_filled, colors, color) }
 }
 
-spec fn shows_color(cells: [Bool], are_filled: Bool, colors: [Int], color: Int) -> Bool {
+internal spec fn shows_color(cells: [Bool], are_filled: Bool, colors: [Int], color: Int) -> Bool {
   colors.size == cells.size
     and any at in 0..cells.size { cells[at] == are_filled and colors[at] == color }
 }
 
 // Cells touch along a side, and filled ones at a corner too.
-spec fn touches(a: Int, b: Int, stride: Int, are_filled: Bool) -> Bool {
+internal spec fn touches(a: Int, b: Int, stride: Int, are_filled: Bool) -> Bool {
   gap = (a - b).abs()
   gap == 1 or gap == stride or (are_filled and (gap == stride - 1 or gap == stride + 1))
 }

@@ -114,6 +114,13 @@ test "the graph has each cell once, and the shape's pieces and holes" (sample: S
   expect_graph_is_sound(shape, pins, find(shape, pins))
 }
 
+test "the graph has the holes of every grid of 4 by 4, even with no cell thinned away" {
+  for bits in 0..1 << 16 {
+    shape = samples.numbered(4, 4, bits)
+    expect graph_topology(find(shape, model.cells_where(shape, true))) == model.topology(shape)
+  }
+}
+
 test "pinning every cell leaves solid blocks, which make no loops either" (seed: u64) {
   shape = samples.noise(seed)
   pins = model.cells_where(shape, true)
