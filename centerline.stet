@@ -36,6 +36,7 @@ pub type WhiskerRatio = F64 where it >= 0.0
 // ratio of 0 prunes nothing.
 pub fn find(shape: Grid, pins: [Cell] = [], whisker_ratio: WhiskerRatio = 1.0) -> Centerline
     fails PinOutsideShape {
+  claim terminates
   claim fails == pins.any(pin => not shape.is_filled(pin.x, pin.y))
   claim if succeeds { lies_within(result.grid, shape) }
   claim if succeeds { topology.has_same_pieces_and_holes(result.grid, shape) }
@@ -66,6 +67,7 @@ pub fn find(shape: Grid, pins: [Cell] = [], whisker_ratio: WhiskerRatio = 1.0) -
 
 // Thins a shape to lines that are one cell thick and run through each pin. Nothing is pruned.
 pub fn thin(shape: Grid, pins: [Cell] = []) -> Grid fails PinOutsideShape {
+  claim terminates
   claim fails == pins.any(pin => not shape.is_filled(pin.x, pin.y))
   claim if succeeds { lies_within(result, shape) }
   claim if succeeds { topology.has_same_pieces_and_holes(result, shape) }

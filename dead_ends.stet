@@ -21,6 +21,8 @@ internal fn find(line: Centerline) -> List<DeadEnd> {
 
   var found = List<DeadEnd>()
   while walk.under_way.pop(arrives_sooner) is some(dead_end) {
+    decreases walk.ways_left()
+
     found.push(dead_end)
     walk.awaited[dead_end.base] -= 1
     walk.go_on_from(dead_end.base, dead_end.reach)
@@ -38,8 +40,14 @@ type Walk {
   under_way: Heap<DeadEnd> = Heap(),
 }
 
+spec fn Walk.ways_left(self) -> Int {
+  @is_entered.count(is_entered => not is_entered) + @under_way.size
+}
+
 // Leaves a node if it has just one way left, unless the walk is already coming along that way.
 fn Walk.go_on_from(edit self, outer: Int, distance: F64) {
+  claim @ways_left() == (old self).ways_left()
+
   node = @line.nodes[outer]
   if node.is_pinned or @awaited[outer] != 1 { return }
   branch = node.branches.first_where(branch => not @is_entered[branch]) else return

@@ -112,6 +112,8 @@ internal fn Grid.cell_at(self, index: Int) -> Cell {
   Cell { x: index % @stride() - 1, y: index / @stride() - 1 }
 }
 
+internal spec fn Grid.area(self) -> Int { @cells.count(is_filled => is_filled) }
+
 internal proof fn one_cell_per_position(grid: Grid, a: Cell, b: Cell) {
   require grid.has(a.x, a.y), grid.has(b.x, b.y)
   claim (grid.position(a.x, a.y) == grid.position(b.x, b.y)) == (a == b)

@@ -23,6 +23,7 @@ internal fn prune(
 
   var line = tracing.trace(lines, pins, squared_clearances)
   loop {
+    decreases line.grid.area()
     invariant is_reduction(line.grid, old lines) and keeps_pins(line.grid, old lines, pins)
     invariant draws_its_grid(line) and marks_pins(line, pins)
     invariant takes_clearances_from(line, squared_clearances)
@@ -107,6 +108,7 @@ fn is_short(reach: F64, from: Point, ratio: F64) -> Bool { reach < ratio * from.
 // Whatever chose the points, each can only go as the unpinned last cell of a line.
 fn remove_loose_ends(edit grid: Grid, pins: Grid, points: [Point]) {
   claim is_reduction(grid, old grid) and keeps_pins(grid, old grid, pins)
+  claim grid.area() == (old grid).area() - points.size
 
   for point in points {
     at = grid.index_of(point.x, point.y)

@@ -8,7 +8,7 @@ import ./topology { is_reduction, keeps_pins }
 // filled in `pins` stay. The depths decide where the lines run, but nothing else depends on them.
 internal fn peel(edit grid: Grid, pins: Grid, depths: [Int]) {
   claim is_reduction(grid, old grid) and keeps_pins(grid, old grid, pins)
-  claim is_thin(grid, pins)
+  claim is_thin(grid, pins) and grid.area() <= (old grid).area()
   claim if is_thin(old grid, pins) { grid == old grid }
 
   order = loose_cells_by_depth(grid, pins, depths)
@@ -74,7 +74,11 @@ fn Front.settle(edit self, edit grid: Grid, pins: Grid, depths: [Int]) {
   claim is_progress(grid, old grid, pins)
   claim @avoids(pins) and @is_settled(grid) and @queue.is_empty() and @loses_none_of(old self, grid)
 
-  while not @queue.is_empty() { @peel_layer(edit grid, pins, depths) }
+  while not @queue.is_empty() {
+    decreases (grid.area(), @queue.size)
+
+    @peel_layer(edit grid, pins, depths)
+  }
 }
 
 // Gives each cell in the queue its look, and queues those that are woken meanwhile.
@@ -82,6 +86,7 @@ fn Front.peel_layer(edit self, edit grid: Grid, pins: Grid, depths: [Int]) {
   proved require @avoids(pins) and @is_settled(grid)
   claim is_progress(grid, old grid, pins)
   claim @avoids(pins) and @is_settled(grid) and @loses_none_of(old self, grid)
+  claim @queue.is_empty() or grid.area() < (old grid).area()
 
   stride = grid.stride()
   layer = replace(edit @queue, [])
@@ -108,6 +113,7 @@ fn Front.peel_layer(edit self, edit grid: Grid, pins: Grid, depths: [Int]) {
   for done, side in sides {
     invariant is_progress(grid, old grid, pins)
     invariant @avoids(pins) and @loses_none_of(old self, grid)
+    invariant @queue.is_empty() or grid.area() < (old grid).area()
     invariant every at in 0..@is_resting.size {
       if @is_resting[at] and is_spare_at(grid, at) {
         layer.has(at) and every i in 0..done { grid.cells.get(at + sides[i]) == true }
@@ -139,6 +145,7 @@ fn Front.remove_together(edit self, edit grid: Grid, pins: Grid, cells: [Int]) {
   claim @avoids(pins) and @loses_none_of(old self, grid)
   claim @rests_undisturbed(old self, grid, old grid)
   claim every at in cells { not @rests_at(at) }
+  claim @queue.size == (old self).queue.size or grid.area() < (old grid).area()
 
   for done, at in cells {
     invariant @rests_undisturbed(old self, grid, old grid)
@@ -174,6 +181,7 @@ fn Front.wake_neighbors(edit self, at: Int, stride: Int) {
 spec fn is_progress(after: Grid, before: Grid, pins: Grid) -> Bool {
   is_reduction(after, before)
     and keeps_pins(after, before, pins)
+    and after.area() <= before.area()
     and (after == before or not is_thin(before, pins))
 }
 

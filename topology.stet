@@ -12,6 +12,7 @@ internal fn remove_if_simple(edit grid: Grid, at: Int) -> Bool {
   claim grid.cells
     == if result { (old grid).cells.with_item_at(at, false) } else { (old grid).cells }
   claim is_reduction(grid, old grid)
+  claim grid.area() == (old grid).area() - Int(result)
 
   if not (grid.cells[at] and Neighborhood.of(grid, at).is_simple()) { return false }
   grid.clear(at)

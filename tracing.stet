@@ -213,6 +213,7 @@ fn Tracer.follow_branches(edit self, from: Int) {
   start = @lines.index_of(@nodes[from].point.x, @nodes[from].point.y)
   prove start == spot(@lines, @nodes[from].point)
   while @links_left[start] != 0 {
+    decreases left_at(@links_left, start)
     invariant @is_sound() and @has_nodes_of(old self)
     invariant every cell, links in (old self).links_left {
       if links == 0 { @links_left[cell] == 0 }
@@ -234,6 +235,7 @@ fn Tracer.follow_branch(edit self, from: Int, start: Int) -> Branch {
 
   var at = start, points: List<Point> = [@point_at(start)]
   loop {
+    decreases total_left(@links_left)
     invariant points.size > 0 and spot(@lines, points[0]) == start
     invariant spot(@lines, points[points.size - 1]) == at and 0 <= at < @links_left.size
     invariant is_polyline(@lines, points) and @are_measured(points)
@@ -281,6 +283,7 @@ fn Tracer.follow_link(edit self, at: Int) -> Int {
   proved require are_paired(@lines, @links_left) and left_at(@links_left, at) > 0
   claim are_paired(@lines, @links_left) and is_link(@lines, at, result)
   claim @lines.cells.get(result) == true and result != at
+  claim total_left(@links_left) < total_left((old self).links_left)
   claim uses_one_link(@lines, (old self).links_left, @links_left, at, result)
   claim every cell: Int {
     left_at(@links_left, cell)

@@ -77,6 +77,12 @@ proof fn link_goes_both_ways(lines: Grid, at: Int, direction: Int) {
 
 spec fn left_at(links_left: [u8], at: Int) -> Int { tally(links_left.get(at) else 0) }
 
+spec fn total_left(links_left: [u8]) -> Int {
+  claim result >= 0
+
+  links_left.sum(links => tally(links))
+}
+
 spec fn is_left(links_left: [u8], at: Int, direction: Int) -> Bool {
   0 <= at < links_left.size and has_link(links_left[at], direction)
 }
