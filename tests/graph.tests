@@ -89,9 +89,20 @@ fn expect_graph_is_sound(shape: Grid, pins: [Cell], line: Centerline) {
     expect branch.points.first() == line.nodes[branch.from].point
     expect branch.points.last() == line.nodes[branch.to].point
     points.extend(branch.points[1..branch.points.size - 1])
+    var length = 0.0
     for i in 1..branch.points.size {
-      expect model.around(branch.points[i - 1].cell()).has(branch.points[i].cell())
+      (before, here) = (branch.points[i - 1].cell(), branch.points[i].cell())
+      expect model.around(before).has(here)
+      length += F64(model.squared_distance(before, here)).sqrt()
     }
+
+    expect (branch.length() - length).abs() < 1e-9
+  }
+
+  // A node that's in mid-line is a pin, or the only node of a ring.
+  for node in line.nodes.filter(node => node.branches.size == 2) {
+    expect node.kind() == :waypoint
+    expect node.is_pinned or node.branches[0] == node.branches[1]
   }
 
   expect line.nodes.map(node => node.branches) == branches_at
@@ -125,4 +136,10 @@ test "pinning every cell leaves solid blocks, which make no loops either" (seed:
   shape = samples.noise(seed)
   pins = model.cells_where(shape, true)
   expect_graph_is_sound(shape, pins, find(shape, pins))
+}
+
+test "a long tree's graph has no node in mid-line" (seed: u64) {
+  expect find(samples.tree(seed)).nodes.all(node => {
+    node.branches.size != 2 or node.branches[0] == node.branches[1]
+  })
 }
