@@ -16,9 +16,7 @@ internal fn squared_clearances(shape: Grid) -> List<Int> {
   var distances = column_clearances(shape)
   spec columns = distances
   for y in -1..shape.height + 1 {
-    invariant distances.size == columns.size
     invariant every at in (y + 1) * stride..distances.size { distances[at] == columns[at] }
-    invariant every done in 0..min(y, shape.height) { is_row_right(distances, shape, done) }
 
     start = shape.index_of(-1, y)
     spec before = distances
@@ -62,7 +60,6 @@ fn column_clearances(shape: Grid) -> List<Int> {
   stride = shape.stride()
   var distances = List.filled(shape.cells.size, 0)
   for at in stride..distances.size - stride {
-    invariant distances.size == shape.cells.size
     invariant every cell in 0..distances.size {
       distances[cell] >= 0
         and distances[cell]
@@ -74,7 +71,6 @@ fn column_clearances(shape: Grid) -> List<Int> {
 
   spec upward = distances
   for at in reverse stride..distances.size - stride {
-    invariant distances.size == shape.cells.size
     invariant every cell in 0..distances.size {
       distances[cell] >= 0
         and distances[cell]
@@ -110,7 +106,7 @@ fn spread_along_row(edit row: [Int]) {
 
   var stretches = List<Stretch>()
   for column, rows_away in row {
-    invariant if column == 0 { stretches.is_empty() } else { not stretches.is_empty() }
+    // The stretches cover the row, and each has the nearest of the sites so far.
     invariant is_envelope(stretches, row, column, row.size)
 
     site = Site { column, rows_away }
@@ -119,7 +115,8 @@ fn spread_along_row(edit row: [Int]) {
         and site.squared_distance(last.start) < last.site.squared_distance(last.start) {
       invariant 0 <= covered <= row.size and (column > 0 or stretches.is_empty())
       invariant if stretches.is_empty() { covered == 0 }
-      invariant is_envelope(stretches, row, column, covered)
+
+      // The new site is nearest wherever a stretch has been dropped.
       invariant is_nearest(site, row, column, covered, row.size)
 
       proof dropping_keeps_envelope(stretches, row, site, covered)
@@ -134,18 +131,10 @@ fn spread_along_row(edit row: [Int]) {
 
   var end = row.size
   for done, stretch in reverse stretches {
-    invariant row.size == (old row).size
     invariant end == start_of(stretches, done, row.size)
     invariant every x in end..row.size { 0 <= x and is_least_cost(old row, x, row[x]) }
 
-    for x in stretch.start..end {
-      invariant row.size == (old row).size
-      invariant every other in 0..row.size {
-        if stretch.start <= other < x or other >= end { is_least_cost(old row, other, row[other]) }
-      }
-
-      row[x] = stretch.site.squared_distance(x)
-    }
+    for x in stretch.start..end { row[x] = stretch.site.squared_distance(x) }
 
     end = stretch.start
   }

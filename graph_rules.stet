@@ -93,7 +93,7 @@ internal spec fn lists_its_branches(nodes: [Node], branches: [Branch]) -> Bool {
 }
 
 // No two nodes or inner points of branches are on the same cell.
-internal spec fn repeats_no_cell(grid: Grid, nodes: [Node], branches: [Branch]) -> Bool {
+spec fn repeats_no_cell(grid: Grid, nodes: [Node], branches: [Branch]) -> Bool {
   (every a in 0..nodes.size {
     every b in 0..a { spot(grid, nodes[a].point) != spot(grid, nodes[b].point) }
   })
@@ -126,7 +126,7 @@ internal spec fn passes(grid: Grid, points: [Point], at: Int) -> Bool {
 }
 
 // Each filled cell is a node, or an inner point of a branch.
-internal spec fn has_every_cell(line: Centerline) -> Bool {
+spec fn has_every_cell(line: Centerline) -> Bool {
   every at, is_filled in line.grid.cells {
     if is_filled {
       (any node in line.nodes { spot(line.grid, node.point) == at })

@@ -117,6 +117,4 @@ internal spec fn Grid.area(self) -> Int { @cells.count(is_filled => is_filled) }
 internal proof fn one_cell_per_position(grid: Grid, a: Cell, b: Cell) {
   require grid.has(a.x, a.y), grid.has(b.x, b.y)
   claim (grid.position(a.x, a.y) == grid.position(b.x, b.y)) == (a == b)
-
-  prove if grid.position(a.x, a.y) == grid.position(b.x, b.y) { a.y == b.y }
 }

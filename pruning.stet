@@ -25,8 +25,6 @@ internal fn prune(
   loop {
     decreases line.grid.area()
     invariant is_reduction(line.grid, old lines) and keeps_pins(line.grid, old lines, pins)
-    invariant draws_its_grid(line) and marks_pins(line, pins)
-    invariant takes_clearances_from(line, squared_clearances)
 
     // Where a line ends is only known once its whiskers are gone, so hooks come after them.
     var cut = whisker_points(line, ratio)

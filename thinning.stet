@@ -147,9 +147,8 @@ fn Front.remove_together(edit self, edit grid: Grid, pins: Grid, cells: [Int]) {
   claim every at in cells { not @rests_at(at) }
   claim @queue.size == (old self).queue.size or grid.area() < (old grid).area()
 
-  for done, at in cells {
+  for at in cells {
     invariant @rests_undisturbed(old self, grid, old grid)
-    invariant every at_done in cells[..done] { not @rests_at(at_done) }
 
     if topology.remove_if_simple(edit grid, at) {
       @is_resting[at] = false

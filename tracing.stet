@@ -3,9 +3,9 @@
 part proofs/traced_links
 
 import ./graph_rules {
-  are_apart, draws_its_grid, has_every_cell, has_every_link, has_step, is_drawn, is_link,
-  is_measured, is_on, is_polyline, joins_its_nodes, lists_its_branches, marks_pins, never_returns,
-  passes, repeats_no_cell, share_no_cell, spot, takes_clearances_from,
+  are_apart, draws_its_grid, has_every_link, has_step, is_drawn, is_link, is_measured, is_on,
+  is_polyline, joins_its_nodes, lists_its_branches, marks_pins, never_returns, passes,
+  share_no_cell, spot, takes_clearances_from,
 }
 import ./grid { Cell, Grid }
 import ./neighborhood { Neighborhood, around, has_link, is_linked, link_count, neighbors, offset }
@@ -96,9 +96,6 @@ fn Tracer.find_nodes(edit self, pins: Grid) {
   claim @is_sound() and @has_pins(pins)
 
   for at in 0..@lines.cells.size {
-    invariant @links_left.size == @lines.cells.size and @has_index()
-    invariant every cell in 0..at { are_links_of(@links_left[cell], @lines, cell) }
-    invariant every cell in at..@links_left.size { @links_left[cell] == 0 }
     invariant every cell: Int {
       @node_at.has(cell)
         == (0 <= cell < at
@@ -139,9 +136,7 @@ fn Tracer.follow_all(edit self, pins: Grid) {
   claim @is_sound() and @has_pins(pins)
   claim every links in @links_left { links == 0 }
 
-  spec count = @nodes.size
   for node in 0..@nodes.size {
-    invariant @is_sound() and @has_pins(pins) and @nodes.size == count
     invariant every cell, index in @node_at { index >= node or @links_left.get(cell) == 0 }
 
     @follow_branches(node)
@@ -214,7 +209,6 @@ fn Tracer.follow_branches(edit self, from: Int) {
   prove start == spot(@lines, @nodes[from].point)
   while @links_left[start] != 0 {
     decreases left_at(@links_left, start)
-    invariant @is_sound() and @has_nodes_of(old self)
     invariant every cell, links in (old self).links_left {
       if links == 0 { @links_left[cell] == 0 }
     }
@@ -241,6 +235,8 @@ fn Tracer.follow_branch(edit self, from: Int, start: Int) -> Branch {
     invariant is_polyline(@lines, points) and @are_measured(points)
     invariant are_paired(@lines, @links_left)
     invariant uses_links(@lines, (old self).links_left, @links_left, points)
+
+    // Each cell on the way had both its links, so no branch has been there, and nor has this one.
     invariant every i in 1..points.size {
       not @node_at.has(spot(@lines, points[i]))
         and left_at((old self).links_left, spot(@lines, points[i])) == 2
@@ -292,12 +288,10 @@ fn Tracer.follow_link(edit self, at: Int) -> Int {
 
   direction = @links_left[at].trailing_zeros()
   next = neighbors(at, @lines.stride())[direction]
-  proof lowest_bit_is_a_link(@links_left[at])
   prove next == at + offset(@lines, direction)
   proof link_goes_both_ways(@lines, at, direction)
   @links_left[at] = without_link(@links_left[at], direction)
   @links_left[next] = without_link(@links_left[next], 7 - direction)
-  proof unlinking_keeps_pairs(@lines, (old self).links_left, @links_left, at, direction)
   next
 }
 

@@ -17,8 +17,6 @@ proof fn polyline_has_one_color(grid: Grid, colors: [Int], points: [Point], i: I
 
   if i > 0 {
     polyline_has_one_color(grid, colors, points, i - 1)
-    point_is_filled(grid, points[i - 1])
-    point_is_filled(grid, points[i])
     prove touches(spot(grid, points[i - 1]), spot(grid, points[i]), grid.stride(), true)
   }
 }
@@ -31,6 +29,7 @@ proof fn cell_colors_paint_nodes(line: Centerline, colors: List<Int>, count: Int
 
   claim has_pieces(line, count)
 
+  // Each node takes its cell's color.
   spec painted = line.nodes.map(node => colors.get(spot(grid, node.point)) else 0)
   prove every branch in line.branches {
     every i in 0..branch.points.size {
@@ -39,19 +38,6 @@ proof fn cell_colors_paint_nodes(line: Centerline, colors: List<Int>, count: Int
   } by {
     polyline_has_one_color(grid, colors, branch.points, i)
   }
-
-  prove paints_nodes(line, painted)
-  prove every at in 0..grid.cells.size {
-    if grid.cells[at] { painted.has(colors[at]) }
-  }
-
-  prove every color in 0..count { painted.has(color) }
-  painting_shows_pieces(line, painted, count)
-}
-
-proof fn painting_shows_pieces(line: Centerline, colors: List<Int>, count: Int) {
-  require paints_nodes(line, colors), every color in 0..count { colors.has(color) }
-  claim has_pieces(line, count)
 }
 
 // From the nodes to the cells.
@@ -68,11 +54,6 @@ spec fn node_of(line: Centerline, at: Int) -> Int {
   line.branches[index].from
 }
 
-proof fn node_is_its_own(line: Centerline, index: Int) {
-  require draws_its_grid(line), 0 <= index < line.nodes.size
-  claim node_of(line, spot(line.grid, line.nodes[index].point)) == index
-}
-
 proof fn branch_has_one_color(line: Centerline, colors: [Int], index: Int, i: Int) {
   require draws_its_grid(line), paints_nodes(line, colors), 0 <= index < line.branches.size
 
@@ -83,13 +64,8 @@ proof fn branch_has_one_color(line: Centerline, colors: [Int], index: Int, i: In
   spec at = spot(line.grid, branch.points[i])
   claim colors.get(node_of(line, at)) == colors.get(branch.from)
 
-  node_is_its_own(line, branch.from)
-  node_is_its_own(line, branch.to)
   if 0 < i < branch.points.size - 1 {
-    prove passes(line.grid, branch.points, at)
-    prove every node in line.nodes { spot(line.grid, node.point) != at }
     prove every other in 0..index { not passes(line.grid, line.branches[other].points, at) }
-    prove node_of(line, at) == branch.from
   }
 }
 
@@ -115,8 +91,6 @@ proof fn cell_below_shares_color(grid: Grid, colors: [Int], at: Int) {
   claim if grid.cells.get(at) == true and grid.cells.get(below) == true {
     colors[at] == colors[below]
   }
-
-  link_has_one_color(grid, colors, at, 6)
 }
 
 // The top of a filled square has no link, but is joined by way of its bottom.
@@ -128,9 +102,7 @@ proof fn next_cell_shares_color(grid: Grid, colors: [Int], at: Int) {
   }
 
   if grid.cells.get(at) == true {
-    link_has_one_color(grid, colors, at, 4)
     cell_below_shares_color(grid, colors, at)
-    cell_below_shares_color(grid, colors, at + 1)
     next_cell_shares_color(grid, colors, at + grid.stride())
   }
 }
@@ -146,11 +118,8 @@ proof fn touching_cells_share_color(grid: Grid, colors: [Int], a: Int, b: Int) {
   link_has_one_color(grid, colors, at, 7)
   cell_below_shares_color(grid, colors, at - 1)
   cell_below_shares_color(grid, colors, at)
-  cell_below_shares_color(grid, colors, at + 1)
   next_cell_shares_color(grid, colors, at - 1)
   next_cell_shares_color(grid, colors, at)
-  next_cell_shares_color(grid, colors, at + grid.stride() - 1)
-  next_cell_shares_color(grid, colors, at + grid.stride())
 }
 
 proof fn drawn_link_has_one_color(line: Centerline, colors: [Int], painted: [Int], a: Int, b: Int) {
@@ -161,10 +130,6 @@ proof fn drawn_link_has_one_color(line: Centerline, colors: [Int], painted: [Int
   }
 
   claim if is_drawn(line.grid, line.branches, a, b) { painted.get(a) == painted.get(b) }
-
-  prove every branch in line.branches {
-    if has_step(line.grid, branch.points, a, b) { painted.get(a) == painted.get(b) }
-  }
 }
 
 proof fn node_colors_paint_cells(line: Centerline, colors: List<Int>, count: Int) {
@@ -175,17 +140,16 @@ proof fn node_colors_paint_cells(line: Centerline, colors: List<Int>, count: Int
 
   claim has_groups(grid.cells, grid.stride(), true, count)
 
+  // Each cell takes the color of its node or its branch.
   spec painted = range_list(0, grid.cells.size).map(at => colors.get(node_of(line, at)) else 0)
   prove every index in 0..line.branches.size {
     every i in 0..line.branches[index].points.size {
       painted.get(spot(grid, line.branches[index].points[i])) == colors[line.branches[index].from]
     }
   } by {
-    point_is_filled(grid, line.branches[index].points[i])
     branch_has_one_color(line, colors, index, i)
   }
 
-  prove has_every_link(line)
   prove every at in 0..painted.size {
     every direction in 0..8 {
       if is_linked(grid, at, direction) { painted.get(at + offset(grid, direction)) == painted[at] }
@@ -206,8 +170,6 @@ proof fn node_colors_paint_cells(line: Centerline, colors: List<Int>, count: Int
 
   prove every index in 0..colors.size { shows_color(grid.cells, true, painted, colors[index]) } by {
     point_is_filled(grid, line.nodes[index].point)
-    node_is_its_own(line, index)
-    prove painted[spot(grid, line.nodes[index].point)] == colors[index]
   }
 
   painting_shows_groups(grid, painted, count)

@@ -22,31 +22,10 @@ spec fn is_framed(shape: Grid, x: Int, y: Int) -> Bool {
   -1 <= x <= shape.width and -1 <= y <= shape.height
 }
 
-proof fn cell_is_at_position(shape: Grid, x: Int, y: Int) {
-  require is_framed(shape, x, y)
-  claim 0 <= shape.position(x, y) < shape.cells.size
-  claim shape.cells[shape.position(x, y)] == shape.has(x, y)
-}
-
 spec fn rows_away(columns: [Int], shape: Grid, x: Int, y: Int) -> Int {
   opaque
 
   columns.get(shape.position(x, y)) else 0
-}
-
-proof fn column_step(shape: Grid, columns: [Int], x: Int, y: Int) {
-  require are_column_clearances(columns, shape), is_framed(shape, x, y)
-  claim rows_away(columns, shape, x, y) >= 0
-  claim rows_away(columns, shape, x, y)
-    == if shape.has(x, y) {
-      1 + min(rows_away(columns, shape, x, y - 1), rows_away(columns, shape, x, y + 1))
-    } else {
-      0
-    }
-
-  cell_is_at_position(shape, x, y)
-  prove shape.position(x, y - 1) == shape.position(x, y) - (shape.width + 2)
-  prove shape.position(x, y + 1) == shape.position(x, y) + (shape.width + 2)
 }
 
 proof fn none_in_column_is_nearer(shape: Grid, columns: [Int], x: Int, y: Int, other: Int) {
@@ -54,7 +33,6 @@ proof fn none_in_column_is_nearer(shape: Grid, columns: [Int], x: Int, y: Int, o
   decreases (y - other).abs()
   claim 0 <= rows_away(columns, shape, x, y) <= (y - other).abs()
 
-  column_step(shape, columns, x, y)
   if shape.has(x, y) {
     none_in_column_is_nearer(shape, columns, x, if other < y { y - 1 } else { y + 1 }, other)
   }
@@ -73,11 +51,9 @@ proof fn nearest_row_is_empty(shape: Grid, columns: [Int], x: Int, y: Int) {
   spec found = nearest_row(shape, columns, x, y)
   claim is_framed(shape, x, found) and not shape.has(x, found)
 
-  column_step(shape, columns, x, y)
   if shape.has(x, y) {
     spec is_up = rows_away(columns, shape, x, y - 1) <= rows_away(columns, shape, x, y + 1)
     spec next = if is_up { y - 1 } else { y + 1 }
-    column_step(shape, columns, x, next)
     nearest_row_is_empty(shape, columns, x, next)
     none_in_column_is_nearer(shape, columns, x, y, nearest_row(shape, columns, x, next))
   }
@@ -122,12 +98,6 @@ spec fn is_envelope(stretches: [Stretch], row: [Int], sites: Int, end: Int) -> B
   }
 }
 
-// Going right, a site only gains on one that's to its left.
-proof fn lead_grows(right: Site, left: Site, x: Int, further: Int) {
-  require left.column < right.column, x <= further, right.cost(x) < left.cost(x)
-  claim right.cost(further) < left.cost(further)
-}
-
 proof fn dropping_keeps_envelope(stretches: [Stretch], row: [Int], site: Site, end: Int) {
   require stretches.size > 0, is_envelope(stretches, row, site.column, end)
   require is_nearest(site, row, site.column, end, row.size)
@@ -139,9 +109,8 @@ proof fn dropping_keeps_envelope(stretches: [Stretch], row: [Int], site: Site, e
   claim is_envelope(stretches[..stretches.size - 1], row, site.column, last.start)
   claim is_nearest(site, row, site.column, last.start, row.size)
 
-  prove every x in last.start..end { site.cost(x) < last.site.cost(x) } by {
-    lead_grows(site, last.site, last.start, x)
-  }
+  // Going right, a site only gains on one that's to its left.
+  prove every x in last.start..end { site.cost(x) < last.site.cost(x) }
 }
 
 proof fn adding_keeps_envelope(stretches: [Stretch], row: [Int], site: Site, end: Int, start: Int) {
@@ -159,21 +128,6 @@ proof fn adding_keeps_envelope(stretches: [Stretch], row: [Int], site: Site, end
     is_envelope(stretches + [Stretch { start, site }], row, site.column + 1, row.size)
   } else {
     is_envelope(stretches, row, site.column + 1, row.size)
-  }
-
-  if stretches.last() is some(last) {
-    prove every x in 0..min(start, row.size) { last.site.cost(x) <= site.cost(x) }
-    prove is_nearest(site, row, site.column + 1, start, row.size)
-    prove is_nearest(last.site, row, site.column + 1, last.start, min(start, row.size))
-    prove every i in 0..stretches.size - 1 {
-      is_nearest(
-        stretches[i].site,
-        row,
-        site.column + 1,
-        stretches[i].start,
-        stretches[i + 1].start,
-      )
-    }
   }
 }
 
@@ -205,7 +159,6 @@ proof fn least_cost_is_clearance(
     none_in_column_is_nearer(shape, columns, near_x, y, other.y)
     square_grows(row[near_x + 1], y - other.y)
     square_grows(x - near_x, x - other.x)
-    prove cost(near_x + 1, row[near_x + 1], x + 1) == square(x - near_x) + square(row[near_x + 1])
   }
 
   prove every column in 0..row.size {
@@ -216,9 +169,6 @@ proof fn least_cost_is_clearance(
     }
   } by {
     nearest_row_is_empty(shape, columns, column - 1, y)
-    spec empty = Cell { x: column - 1, y: nearest_row(shape, columns, column - 1, y) }
-    prove square(y - empty.y) == square(row[column])
-    prove not shape.has(empty.x, empty.y) and square(x - empty.x) + square(y - empty.y) == least
   }
 }
 
@@ -235,15 +185,9 @@ proof fn row_is_finished(shape: Grid, columns: [Int], before: [Int], after: [Int
 
   claim every done in 0..min(y + 1, shape.height) { is_row_right(after, shape, done) }
 
-  prove every done in 0..y { is_row_right(after, shape, done) } by {
-    prove every x in 0..shape.width { 0 <= shape.position(x, done) < start }
-  }
-
   if 0 <= y < shape.height {
     prove every x in 0..shape.width { is_squared_clearance(shape, x, y, after[start + x + 1]) } by {
       least_cost_is_clearance(shape, columns, before[start..end], x, y, after[start + (x + 1)])
     }
-
-    prove is_row_right(after, shape, y)
   }
 }

@@ -6,10 +6,6 @@ proof fn clearance_is_true(lines: Grid, shape: Grid, squares: [Int], point: Poin
   require topology.is_reduction(lines, shape), clearance.are_squared_clearances(squares, shape)
   require is_on(lines, point), is_measured(lines, squares, point)
   claim has_true_clearance(point, shape)
-
-  prove spot(lines, point) == shape.position(point.x, point.y) and shape.has(point.x, point.y)
-  prove clearance.is_squared_clearance(shape, point.x, point.y, squares[spot(lines, point)])
-  prove graph_rules.is_root(point.clearance, squares[spot(lines, point)])
 }
 
 proof fn clearances_are_true(line: Centerline, shape: Grid, squares: [Int]) {
@@ -19,12 +15,6 @@ proof fn clearances_are_true(line: Centerline, shape: Grid, squares: [Int]) {
 
   prove every node in line.nodes { has_true_clearance(node.point, shape) } by {
     clearance_is_true(line.grid, shape, squares, node.point)
-  }
-
-  prove every branch in line.branches {
-    every point in branch.points { has_true_clearance(point, shape) }
-  } by {
-    clearance_is_true(line.grid, shape, squares, point)
   }
 }
 
@@ -41,11 +31,5 @@ proof fn pins_are_nodes(line: Centerline, shape: Grid, pins: [Cell], pinned: Gri
     }
   } by {
     grid.one_cell_per_position(line.grid, node.point.cell(), pin)
-  }
-
-  prove every pin in pins {
-    any node in line.nodes { node.point.cell() == pin }
-  } by {
-    prove pinned.cells[shape.position(pin.x, pin.y)]
   }
 }

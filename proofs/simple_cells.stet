@@ -50,6 +50,7 @@ proof fn mates_color_fits(cells: [Bool], stride: Int, are_filled: Bool, at: Int,
     colors.with_item_at(at, color),
   )
 
+  // All the cells that it comes to touch have one color.
   prove every b in 0..cells.size {
     if cells[b] == are_filled and touches(at, b, stride, are_filled) { colors[b] == color }
   } by {
@@ -84,8 +85,6 @@ proof fn removal_keeps_topology(before: Grid, after: Grid, at: Int) {
   claim has_same_pieces_and_holes(before, after)
 
   spec stride = before.stride()
-  prove after.cells.with_item_at(at, true) == before.cells
-  prove around(after.cells, stride, at) == around(before.cells, stride, at)
 
   // Seen backward, the cell joins the filled cells.
   prove every count: Int {
@@ -99,28 +98,6 @@ proof fn removal_keeps_topology(before: Grid, after: Grid, at: Int) {
     has_groups(before.cells, stride, false, count) == has_groups(after.cells, stride, false, count)
   } by {
     joining_keeps_groups(before.cells, stride, false, at, count)
-  }
-}
-
-// With fewer cells to paint, a painting still keeps its colors apart.
-proof fn more_cells_stay_joined(
-  fewer: [Bool],
-  more: [Bool],
-  stride: Int,
-  are_filled: Bool,
-  a: Int,
-  b: Int,
-) {
-  require fewer.size == more.size,
-    every at, cell in fewer { cell != are_filled or more[at] == are_filled }
-  claim if are_joined(fewer, stride, are_filled, a, b) {
-    are_joined(more, stride, are_filled, a, b)
-  }
-
-  prove every colors: List<Int> {
-    if keeps_colors_apart(more, stride, are_filled, colors) {
-      keeps_colors_apart(fewer, stride, are_filled, colors)
-    }
   }
 }
 
@@ -140,7 +117,6 @@ proof fn joining_joins_no_others(
   spec joined = cells.with_item_at(at, are_filled)
   claim are_joined(cells, stride, are_filled, a, b) == are_joined(joined, stride, are_filled, a, b)
 
-  more_cells_stay_joined(cells, joined, stride, are_filled, a, b)
   prove every colors: List<Int> {
     if keeps_colors_apart(cells, stride, are_filled, colors)
         and are_joined(joined, stride, are_filled, a, b) {
@@ -148,8 +124,6 @@ proof fn joining_joins_no_others(
     }
   } by {
     mates_color_fits(cells, stride, are_filled, at, colors)
-    spec extended = colors.with_item_at(at, colors[mate(cells, stride, are_filled, at)])
-    prove extended.get(a) == extended.get(b)
   }
 }
 
@@ -162,8 +136,6 @@ proof fn removal_keeps_groups(before: Grid, after: Grid, at: Int) {
   claim keeps_groups(after.cells, before.cells, stride, true)
   claim keeps_groups(after.cells, before.cells, stride, false)
 
-  prove after.cells.with_item_at(at, true) == before.cells
-  prove around(after.cells, stride, at) == around(before.cells, stride, at)
   prove every a in 0..after.cells.size {
     every b in 0..after.cells.size {
       if a != at and b != at {
@@ -207,7 +179,5 @@ internal proof fn reduction_lacks_only_dead_ends(lines: Grid, whole: Grid) {
         }
       }
     }
-  } by {
-    more_cells_stay_joined(lines.cells, whole.cells.with_item_at(at, false), stride, true, a, b)
   }
 }

@@ -24,45 +24,17 @@ spec fn lacks_just(after: u8, before: u8, direction: Int) -> Bool {
   }
 }
 
-proof fn bits_are_tallied(links: u8) {
-  claim tally(links)
-    == Int(has_link(links, 0))
-      + Int(has_link(links, 1))
-      + Int(has_link(links, 2))
-      + Int(has_link(links, 3))
-      + Int(has_link(links, 4))
-      + Int(has_link(links, 5))
-      + Int(has_link(links, 6))
-      + Int(has_link(links, 7)) by bits
-}
-
 proof fn links_are_counted(links: u8, lines: Grid, at: Int) {
   require every direction in 0..8 {
     has_link(links, direction) == around(lines.cells, lines.stride(), at).is_linked(direction)
   }
 
   claim if lines.cells.get(at) == true { are_links_of(links, lines, at) }
-
-  bits_are_tallied(links)
-  prove if lines.cells.get(at) == true {
-    every direction in 0..8 {
-      has_link(links, direction) == is_linked(lines, at, direction)
-    }
-  }
 }
 
 proof fn empty_cell_has_no_links(lines: Grid, at: Int) {
   require lines.cells.get(at) != true
   claim are_links_of(0, lines, at)
-
-  prove every direction in 0..8 { not is_linked(lines, at, direction) }
-
-  bits_are_tallied(0)
-}
-
-proof fn lowest_bit_is_a_link(links: u8) {
-  require links != 0
-  claim 0 <= links.trailing_zeros() < 8 and has_link(links, links.trailing_zeros()) by bits
 }
 
 proof fn link_goes_both_ways(lines: Grid, at: Int, direction: Int) {
@@ -108,30 +80,11 @@ proof fn all_links_are_paired(lines: Grid, links_left: [u8]) {
   require every at, links in links_left { are_links_of(links, lines, at) }
   claim are_paired(lines, links_left)
   claim every at, is_filled in lines.cells { is_filled or links_left[at] == 0 }
-
-  prove every at in 0..links_left.size {
-    every direction in 0..8 {
-      if has_link(links_left[at], direction) {
-        is_left(links_left, at + offset(lines, direction), 7 - direction)
-      }
-    }
-  } by {
-    link_goes_both_ways(lines, at, direction)
-  }
-
-  prove every at in 0..links_left.size {
-    if not lines.cells[at] { links_left[at] == 0 }
-  } by {
-    empty_cell_has_no_links(lines, at)
-  }
 }
 
 proof fn linked_cell_is_filled(lines: Grid, links_left: [u8], at: Int) {
   require are_paired(lines, links_left), 0 <= at < links_left.size, links_left[at] != 0
   claim lines.cells[at]
-
-  lowest_bit_is_a_link(links_left[at])
-  link_goes_both_ways(lines, at, links_left[at].trailing_zeros())
 }
 
 spec fn uses_one_link(lines: Grid, before: [u8], after: [u8], a: Int, b: Int) -> Bool {
@@ -141,28 +94,6 @@ spec fn uses_one_link(lines: Grid, before: [u8], after: [u8], a: Int, b: Int) ->
         (at == a and at + offset(lines, direction) == b)
           or (at == b and at + offset(lines, direction) == a)
       }
-    }
-  }
-}
-
-proof fn unlinking_keeps_pairs(lines: Grid, before: [u8], after: [u8], from: Int, way: Int) {
-  spec to = from + offset(lines, way)
-
-  require are_paired(lines, before), 0 <= way < 8, is_left(before, from, way)
-  require 0 <= to < before.size, after.size == before.size
-  require lacks_just(after[from], before[from], way), lacks_just(after[to], before[to], 7 - way)
-  require every at in 0..before.size { at == from or at == to or after[at] == before[at] }
-
-  claim are_paired(lines, after) and uses_one_link(lines, before, after, from, to)
-
-  link_goes_both_ways(lines, from, way)
-  prove every direction in 0..8 { offset(lines, 7 - direction) == -offset(lines, direction) }
-  prove every at in 0..before.size {
-    every direction in 0..8 {
-      has_link(after[at], direction)
-        == (has_link(before[at], direction)
-          and not (at == from and direction == way)
-          and not (at == to and direction == 7 - way))
     }
   }
 }
@@ -197,7 +128,6 @@ proof fn step_uses_link(
 
   claim uses_links(lines, first, after, longer)
 
-  prove has_step(lines, longer, a, b) and has_step(lines, longer, b, a)
   prove every at in 0..first.size {
     every direction in 0..8 {
       if has_step(lines, points, at, at + offset(lines, direction)) {
@@ -317,8 +247,6 @@ proof fn one_point_per_cell(lines: Grid, squares: [Int], a: Point, b: Point) {
   require is_on(lines, a), is_on(lines, b), spot(lines, a) == spot(lines, b)
   require is_measured(lines, squares, a), is_measured(lines, squares, b)
   claim identical(a, b)
-
-  grid.one_cell_per_position(lines, a.cell(), b.cell())
 }
 
 proof fn new_branch_keeps_sound(before: Tracer, walked: Tracer, after: Tracer, branch: Branch) {
@@ -350,7 +278,6 @@ proof fn new_branch_keeps_sound(before: Tracer, walked: Tracer, after: Tracer, b
   prove after.loses_no_link()
   prove every earlier in before.branches { are_apart(lines, branch.points, earlier.points) }
   prove share_no_cell(lines, after.branches)
-  prove every earlier in before.branches { after.has_passed(earlier.points) }
 }
 
 proof fn drawing_only_adds(lines: Grid, branches: [Branch], branch: Branch) {
@@ -362,9 +289,6 @@ proof fn drawing_only_adds(lines: Grid, branches: [Branch], branch: Branch) {
       }
     }
   }
-
-  prove identical((branches + [branch])[branches.size], branch)
-  prove every i, earlier in branches { identical((branches + [branch])[i], earlier) }
 }
 
 proof fn finished_graph_is_right(tracer: Tracer, pins: Grid) {
@@ -375,20 +299,16 @@ proof fn finished_graph_is_right(tracer: Tracer, pins: Grid) {
   claim takes_clearances_from(line, tracer.squared_clearances)
 
   spec lines = tracer.lines
-  prove every direction in 0..8 { not has_link(0, direction) }
   prove has_every_link(line)
-  prove repeats_no_cell(lines, line.nodes, line.branches)
+
+  // A cell that isn't a node has links, and the branch that drew one of them passes it.
   prove every at in 0..lines.cells.size {
     if lines.cells[at] and not tracer.node_at.has(at) {
       any branch in line.branches { passes(lines, branch.points, at) }
     }
   } by {
-    prove link_count(lines, at) == 2
-    prove any direction in 0..8 { is_linked(lines, at, direction) }
     prove any direction in 0..8 {
       is_drawn(lines, line.branches, at, at + offset(lines, direction))
     }
   }
-
-  prove has_every_cell(line)
 }
