@@ -71,7 +71,8 @@ middle and its width is one too few.
 A dead end is a branch that leads to no loop and no pin. It's a whisker if its farthest tip is less
 than `whisker_ratio` times the shape's width from its junction, or if it's a twig of a stretch that's
 so short. Whiskers go shortest first, until their junction is a plain line. Then, where a line's end
-swerves out to a corner of the shape, that hook is trimmed if it's as short.
+swerves out to a corner of the shape, that hook is trimmed if it's as short. Both steps repeat
+until there's nothing more to cut.
 
 Raise the ratio for ragged shapes. At 0 nothing is pruned. At infinity, every side branch goes
 that doesn't lead to a loop or a pin, and a piece that has neither keeps its longest path.
@@ -83,20 +84,46 @@ static of that size, which has five million branches, takes 13 to 23 seconds and
 
 ## What's proved
 
-For every shape, set of pins and ratio, if `thin` or `find` returns:
+For every shape, set of pins and ratio, `thin` and `find` don't run forever, and they fail just when
+a pin isn't on the shape. The rest is about calls that return, so it doesn't rule out a panic.
 
-- The grid that it returns lies within the shape.
-- That grid has exactly as many pieces and holes as the shape. The claim counts them from which
-  cells touch, and doesn't rely on the test that the code uses.
-- That grid has every pin. A call fails just when a pin isn't on the shape.
-- Thinning that grid again, with the same pins, changes nothing.
+The grid that `thin` or `find` returns:
 
-## What's checked at run time, or only tested
+- It lies within the shape, and has every pin.
+- It has exactly as many pieces and holes as the shape. The claim counts them from which cells
+  touch, and doesn't rely on the test that the code uses.
+- Thinning it again, with the same pins, changes nothing.
 
-- Each cell that pruning cuts is checked, on every call, to be the unpinned last cell of a line.
-  What's left is then thinned again, which can take the corner that a whisker hung from. That loops
-  and the ways to pins lose nothing else is only tested, as is which dead ends count as short.
-- The graph is only tested: that it has each of the grid's cells, and the shape's pieces and holes.
-- Clearances are only tested, against a search of all the empty cells.
-- It's only tested that lines run down the middle, that `find` changes nothing in its own result,
-  and that calls end without a panic.
+The graph that `find` returns:
+
+- Each of the grid's cells is one node, or one inner point of one branch, and there are no others.
+- Each branch runs from its `from` node to its `to` node, by steps to neighboring cells. Each node
+  lists just the branches that stop at it.
+- It has exactly as many pieces as the shape. Its holes are only tested.
+- Each pin is a node, and just those nodes are `is_pinned`.
+- Each point's clearance is the distance to the shape's nearest empty cell. It's the `F64` square
+  root of the exact squared distance.
+
+## What's checked on every call
+
+Pruning takes only dead ends. Choosing what to cut isn't proved, so the code checks each cell as it
+cuts it, and panics unless that's the unpinned last cell of a line. What's left is then thinned
+again, which can take the corner that a whisker hung from.
+
+The proofs about `find` rest on that check. With it, `find`'s grid is proved to lie within `thin`'s,
+and no cell that it lacks lay between two holes, or a hole and the outside, or was the only way
+between two cells that stay, such as two pins. That would still hold if pruning took too many dead
+ends, or none.
+
+## What's only tested
+
+- Which dead ends are cut. One round of cuts is compared with a plain search, on small shapes and on
+  long trees. In the whole result, long branches stay, and nothing that's pruned is far from what's
+  left.
+- Which ends are hooks, and the default ratio.
+- That the graph has a loop for each hole, on every grid of 4 by 4 and on generated shapes.
+- That lines run down the middle, and that `find` changes nothing in its own result.
+- `width()`, `length()` and `kind()`, and making, parsing and printing a `Grid`.
+- What counts as thin, which the claims share with the code. Its two parts, whether a cell holds
+  something together and whether it ends a line, are tried on all 256 neighborhoods.
+- That calls don't panic.
