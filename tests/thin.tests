@@ -75,3 +75,10 @@ test "thinning keeps its rules on any shape" (sample: Sample, seed: u64) {
 test "thinning keeps its rules on every grid of 4 by 3" {
   for bits in 0..1 << 12 { expect_rules_hold(samples.numbered(4, 3, bits), []) }
 }
+
+test "a river that widens has a line along it, whether it's an odd or an even number of cells wide" {
+  (middle, height) = each((84, 85), (85, 86))
+  river = Grid.filled_by(150, height, (x, y) => (2 * y - middle).abs() <= 10 + 2 * (x / 4))
+  columns = model.cells_where(thin(river), true).map(cell => cell.x)
+  expect List.filled_by(100, i => i + 10).filter(x => not columns.has(x)) == []
+}
