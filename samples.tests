@@ -88,3 +88,44 @@ pub fn tree(seed: u64) -> Grid {
 
   Grid.filled_by(200, 80, (x, y) => limbs.any(limb => limb.covers(x, y)))
 }
+
+// A straight line with round ends, whose radius grows by `growth` for each cell of its length.
+pub data Taper { start: (F64, F64), angle: F64, length: Int, radius: F64, growth: F64 }
+
+// Its sides meet at up to 53 degrees. Half of them follow a row, a diagonal or a knight's move,
+// where the same few neighborhoods come up all along the middle.
+pub fn taper(seed: u64) -> Taper {
+  var rng = random.new(seed)
+  angle = if rng.below(2) == 0 {
+    F64(rng.below(3)).atan2(2.0) + F64(rng.below(4)) * tau / 4.0
+  } else {
+    tau * rng.float()
+  }
+
+  (x, y) = (75.0 + F64(rng.below(4)) / 4.0, 75.0 + F64(rng.below(4)) / 4.0)
+  Taper {
+    start: (x - 35.0 * angle.cos(), y - 35.0 * angle.sin()),
+    angle,
+    length: 60,
+    radius: 4.0 + 12.0 * rng.float(),
+    growth: 0.45 * rng.float(),
+  }
+}
+
+// The point of the line down its middle that's so far from its narrow end.
+pub fn Taper.middle(self, along: F64) -> (F64, F64) {
+  (@start.0 + along * @angle.cos(), @start.1 + along * @angle.sin())
+}
+
+pub fn Taper.grid(self) -> Grid {
+  (cos, sin) = (@angle.cos(), @angle.sin())
+  lean = @growth / (1.0 - @growth * @growth).sqrt()
+  Grid.filled_by(151, 151, (x, y) => {
+    (dx, dy) = (F64(x) - @start.0, F64(y) - @start.1)
+    (along, across) = (dx * cos + dy * sin, dy * cos - dx * sin)
+
+    // Of the disks that make up the taper, this is the one that reaches farthest past the cell.
+    center = (along + lean * across.abs()).clamp(0.0, F64(@length))
+    (along - center).hypot(across) <= @radius + @growth * center
+  })
+}

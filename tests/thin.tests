@@ -1,4 +1,4 @@
-import centerline { Cell, Grid, PinOutsideShape, thin }
+import centerline { Cell, Grid, PinOutsideShape, find, thin }
 import ../model
 import ../samples { Sample, Stroke }
 
@@ -81,4 +81,26 @@ test "a river that widens has a line along it, whether it's an odd or an even nu
   river = Grid.filled_by(150, height, (x, y) => (2 * y - middle).abs() <= 10 + 2 * (x / 4))
   columns = model.cells_where(thin(river), true).map(cell => cell.x)
   expect List.filled_by(100, i => i + 10).filter(x => not columns.has(x)) == []
+}
+
+test "a taper of any width and slant has a line down its middle" (seed: u64) {
+  expect_line_down_taper(seed)
+}
+
+test "a taper whose middle is a quarter of a cell off a column has a line too" {
+  expect_line_down_taper(11118238027421134024)
+}
+
+fn expect_line_down_taper(seed: u64) {
+  taper = samples.taper(seed)
+  shape = taper.grid()
+  for lines in [thin(shape), find(shape).grid] {
+    line = model.cells_where(lines, true)
+
+    // On a grid, a round end has no exact middle, so the last few cells are let off.
+    for along in 8..=taper.length - 8 {
+      (x, y) = taper.middle(F64(along))
+      expect line.any(cell => (F64(cell.x) - x).hypot(F64(cell.y) - y) <= 1.5)
+    }
+  }
 }
