@@ -122,7 +122,9 @@ ends, or none.
   left.
 - Which ends are hooks, and the default ratio.
 - That the graph has a loop for each hole, on every grid of 4 by 4 and on generated shapes.
-- That lines run down the middle, and that `find` changes nothing in its own result.
+- That lines run down the middle of strokes and tapers, for their whole length. A dot would meet
+  every claim about a shape that has no hole or pin.
+- That `find` changes nothing in its own result.
 - `width()`, `length()` and `kind()`, and making, parsing and printing a `Grid`.
 - What counts as thin, which the claims share with the code. Its two parts, whether a cell holds
   something together and whether it ends a line, are tried on all 256 neighborhoods.

@@ -1,14 +1,10 @@
 // Finds hooks, where the end of a line swerves out to a corner or a bump of the shape's edge.
 //
 // A hook is a whisker with no junction to show where it starts. What marks it is how fast the
-// clearance falls, which along a real line is slowly or not at all.
+// clearance falls, which along a real line is no faster than in a taper.
 
+import ./tapers { taper_rise }
 import ./tracing { Centerline, Point }
-
-// A hook loses more clearance than this for each cell of its length. A line into a right angle
-// loses 0.71, and one into a corner of 60 degrees loses 0.5. Anything sharper is a taper, and
-// stays.
-const taper_fall = 0.5
 
 // Returns the points of each hook that's shorter than `ratio` widths, from its tip inward.
 internal fn points_to_cut(line: Centerline, ratio: F64) -> List<Point> {
@@ -35,7 +31,7 @@ fn hook_size(points: [Point], ratio: F64) -> Int {
   var root = 0, root_length = 0.0, best_excess = 0.0, length = 0.0
   for i in 1..points.size {
     length += points[i].step_to(points[i - 1])
-    excess = points[i].clearance - points[0].clearance - taper_fall * length
+    excess = points[i].clearance - points[0].clearance - taper_rise * length
     if excess > best_excess { (root, root_length, best_excess) = (i, length, excess) }
   }
 

@@ -2,10 +2,12 @@
 
 import ./grid { Grid }
 import ./neighborhood { Neighborhood, around, neighbors }
+import ./tapers
 import ./topology { is_reduction, keeps_pins }
 
 // Empties spare cells until none is left, starting with those of the least depth. Cells that are
-// filled in `pins` stay. The depths decide where the lines run, but nothing else depends on them.
+// filled in `pins` stay. The depths are the squared clearances of the shape that the grid came
+// from. They decide where the lines run, but nothing else depends on them.
 internal fn peel(edit grid: Grid, pins: Grid, depths: [Int]) {
   claim is_reduction(grid, old grid) and keeps_pins(grid, old grid, pins)
   claim is_thin(grid, pins) and grid.area() <= (old grid).area()
@@ -105,7 +107,7 @@ fn Front.peel_layer(edit self, edit grid: Grid, pins: Grid, depths: [Int]) {
   }
 
   slopes = layer.filter(at => is_spare(grid, at) and has_deeper_neighbor(depths, at, stride))
-  @remove_together(edit grid, pins, slopes)
+  @remove_together(edit grid, pins, depths, slopes)
 
   // What's left is on a ridge. Taking one side at a time leaves half of a ridge that's two cells
   // thick, where taking its cells in any order could eat all of it from one end.
@@ -121,7 +123,7 @@ fn Front.peel_layer(edit self, edit grid: Grid, pins: Grid, depths: [Int]) {
     }
 
     exposed = layer.filter(at => is_spare(grid, at) and not grid.cells[at + side])
-    @remove_together(edit grid, pins, exposed)
+    @remove_together(edit grid, pins, depths, exposed)
   }
 }
 
@@ -137,8 +139,8 @@ fn has_deeper_neighbor(depths: [Int], at: Int, stride: Int) -> Bool {
 
 // Empties cells that were all spare a moment ago. One that has come to hold something together
 // stays. One that has merely become a tip goes, or the last cell of each layer would grow a
-// whisker.
-fn Front.remove_together(edit self, edit grid: Grid, pins: Grid, cells: [Int]) {
+// whisker. The end of a taper is the exception.
+fn Front.remove_together(edit self, edit grid: Grid, pins: Grid, depths: [Int], cells: [Int]) {
   proved require @avoids(pins) and are_unpinned(cells, pins)
   proved require every at in cells { is_spare_at(grid, at) }
   claim is_progress(grid, old grid, pins)
@@ -150,11 +152,36 @@ fn Front.remove_together(edit self, edit grid: Grid, pins: Grid, cells: [Int]) {
   for at in cells {
     invariant @rests_undisturbed(old self, grid, old grid)
 
-    if topology.remove_if_simple(edit grid, at) {
-      @is_resting[at] = false
-      @wake_neighbors(at, grid.stride())
+    chosen = cell_to_empty(grid, pins, depths, at) else continue
+    if topology.remove_if_simple(edit grid, chosen) {
+      @is_resting[chosen] = false
+      @wake_neighbors(chosen, grid.stride())
     }
   }
+}
+
+// Returns the cell itself, unless it ends a taper. Then it stays if it has become a tip, and
+// otherwise its shallower neighbor goes out of turn, to make it one.
+fn cell_to_empty(grid: Grid, pins: Grid, depths: [Int], at: Int) -> Int? {
+  claim match result {
+    none => not is_spare_at(grid, at)
+    some(cell) => cell == at
+      or (neighbors(cell, grid.stride()).has(at)
+        and is_spare_at(grid, cell)
+        and not is_pinned(pins, cell))
+  }
+
+  if not tapers.is_narrow_end(grid, depths, at) { return at }
+  if not is_spare(grid, at) { return none }
+
+  // Corners come first, so that in a tie the line runs straight on.
+  [nw, n, ne, w, e, sw, s, se] = neighbors(at, grid.stride())
+  shallower = [nw, ne, sw, se, n, w, e, s]
+      .filter(cell => grid.cells[cell])
+      .min_by(cell => depths[cell])
+    else panic("a spare cell has neighbors")
+
+  if is_spare(grid, shallower) and not pins.cells[shallower] { shallower } else { at }
 }
 
 fn Front.wake_neighbors(edit self, at: Int, stride: Int) {
