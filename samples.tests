@@ -129,3 +129,12 @@ pub fn Taper.grid(self) -> Grid {
     (along - center).hypot(across) <= @radius + @growth * center
   })
 }
+
+// A row of eight round beads that overlap, with a spur of one cell's width at each neck.
+pub fn beads(radius: Size, spacing: Size, spur: Int) -> Grid {
+  Grid.filled_by(8 * spacing, 3 * radius, (x, y) => {
+    (along, across) = (x % spacing - spacing / 2, y - radius)
+    along * along + across * across <= radius * radius
+      or (x > 0 and x % spacing == 0 and 0 <= across <= spur)
+  })
+}

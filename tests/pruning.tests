@@ -238,3 +238,9 @@ test "nothing that's pruned is far from the line that's left" (seed: u64) {
     expect cells_beyond(whole.grid, find(shape, [], ratio).grid, steps) == []
   }
 }
+
+test "a string of beads with a spur at each neck keeps its line from end to end" {
+  line = find(samples.beads(16, 27, 23))
+  columns = model.cells_where(line.grid, true).map(cell => cell.x)
+  expect List.filled_by(130, i => i + 43).filter(x => not columns.has(x)) == []
+}
