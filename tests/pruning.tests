@@ -227,10 +227,21 @@ fn cells_beyond(whole: Grid, kept: Grid, steps: Int) -> List<Cell> {
 }
 
 test "nothing that's pruned is far from the line that's left" (seed: u64) {
-  shape = samples.tree(seed)
+  expect_little_is_pruned(samples.tree(seed))
+}
+
+// Whatever one round of pruning does to the end of such a shape, the next can do to the new end.
+test "nor is it in a shape that repeats itself, and has spurs of about one width" (seed: u64) {
+  var rng = random.new(seed)
+  radius = 14 + rng.below(8)
+  spacing = radius * (160 + rng.below(30)) / 100
+  expect_little_is_pruned(samples.beads(radius, spacing, radius + rng.below(radius / 2)))
+}
+
+fn expect_little_is_pruned(shape: Grid) {
   whole = find(shape, whisker_ratio: 0.0)
   widest = whole.branches.flat_map(branch => branch.points.map(point => point.width())).max()
-    else panic("a tree has a trunk")
+    else panic("it has a line")
 
   // A whisker is under `ratio` widths long, after the loss of a hook that's under one width long.
   for ratio in [0.5, 1.0, 3.0] {
