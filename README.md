@@ -71,8 +71,8 @@ middle and its width is one too few.
 A dead end is a branch that leads to no loop and no pin. It's a whisker if its farthest tip is less
 than `whisker_ratio` times the shape's width from its junction, or if it's a twig of a stretch that's
 so short. Whiskers go shortest first, until their junction is a plain line. Then, where a line's end
-swerves out to a corner of the shape, that hook is trimmed if it's as short. Both steps repeat
-until there's nothing more to cut.
+swerves out to a corner of the shape, that hook is trimmed if it's as short. Last, any dead end
+that this has made into a whisker goes too.
 
 Raise the ratio for ragged shapes. At 0 nothing is pruned. At infinity, every side branch goes
 that doesn't lead to a loop or a pin, and a piece that has neither keeps its longest path.

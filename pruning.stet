@@ -21,14 +21,20 @@ internal fn prune(
   claim draws_its_grid(result) and marks_pins(result, pins)
   claim takes_clearances_from(result, squared_clearances)
 
-  var line = tracing.trace(lines, pins, squared_clearances)
+  var line = tracing.trace(lines, pins, squared_clearances), are_hooks_trimmed = false
   loop {
     decreases line.grid.area()
     invariant is_reduction(line.grid, old lines) and keeps_pins(line.grid, old lines, pins)
 
-    // Where a line ends is only known once its whiskers are gone, so hooks come after them.
+    // Where a line ends is only known once its whiskers are gone, so hooks come after them. They
+    // come just once, since a trimmed end can be cut in favor of a side branch, which is then the
+    // end. Trimming that too could eat the whole line.
     var cut = whisker_points(line, ratio)
-    if cut.is_empty() { cut = hooks.points_to_cut(line, ratio) }
+    if cut.is_empty() and not are_hooks_trimmed {
+      cut = hooks.points_to_cut(line, ratio)
+      are_hooks_trimmed = true
+    }
+
     if cut.is_empty() { return line }
 
     var grid = take line.grid
