@@ -258,3 +258,14 @@ test "a string of beads with a spur at each neck keeps its line from end to end"
   // under 31 cells each.
   expect List.filled_by(66, i => i + 75).filter(x => not columns.has(x)) == []
 }
+
+test "a shape that's the same at both ends loses the short fork at both" {
+  // Each tip is 19.2 cells from the middle of a disk that's 23 wide.
+  shape = Grid.filled_by(41, 25, (x, y) => {
+    (dx, dy) = ((x - 20).abs(), (y - 12).abs())
+    dx * dx + dy * dy <= 144 or (dx <= 18 and dy == max(dx - 15, 0))
+  })
+
+  expect ends(find(shape, whisker_ratio: 0.0)).size == 4
+  expect find(shape).nodes.count(node => node.kind() == :junction) == 0
+}
