@@ -46,19 +46,29 @@ fn has_short_stretch(line: Centerline, way: Way, ratio: F64) -> Bool {
   false
 }
 
+fn turned_around(way: Way) -> Way { Way { branch: way.branch, near: way.far, far: way.near } }
+
+// Whether a way is a dead end. Where a piece has no loop or pin, some of the way has to lead away
+// from the middle of the longest path. `slack` decides a way that ends just at that middle.
+fn leads_out(line: Centerline, way: Way, slack: F64) -> Bool {
+  if not leads_nowhere(line, way) { return false }
+  back = turned_around(way)
+  beyond = distance_to_farthest_tip(line, way) - line.branches[way.branch].length()
+  not leads_nowhere(line, back) or beyond < distance_to_farthest_tip(line, back) + slack
+}
+
+fn is_twig_of_short_stretch(line: Centerline, twig: Way, ratio: F64, slack: F64) -> Bool {
+  ways_on(line, turned_around(twig)).map(turned_around).any(stem => {
+    leads_out(line, stem, slack)
+      and (has_short_stretch(line, stem, ratio)
+        or is_twig_of_short_stretch(line, stem, ratio, slack))
+  })
+}
+
 // Whether a dead end is short for its own junction, or is a twig of a stretch that's short.
-fn is_whisker(line: Centerline, way: Way, dead_ends: [Way], ratio: F64) -> Bool {
-  if distance_to_farthest_tip(line, way) < ratio * line.nodes[way.near].point.width() {
-    return true
-  }
-
-  var twig = way
-  while dead_ends.first_where(other => other.far == twig.near) is some(stem) {
-    if has_short_stretch(line, stem, ratio) { return true }
-    twig = stem
-  }
-
-  false
+fn is_whisker(line: Centerline, way: Way, ratio: F64, slack: F64) -> Bool {
+  distance_to_farthest_tip(line, way) < ratio * line.nodes[way.near].point.width()
+    or is_twig_of_short_stretch(line, way, ratio, slack)
 }
 
 fn way_of(dead_end: DeadEnd) -> Way {
@@ -94,11 +104,11 @@ fn expect_just_whiskers_are_cut(shape: Grid, pin_seed: u64) {
       left = ways_from(line, way.near).filter(other => cuts.all(cut => cut.branch != other.branch))
       if not cuts.has(way) {
         // A whisker only stays as the line's way on.
-        expect left.size <= 2 or not is_whisker(line, way, ways, ratio)
+        expect left.size <= 2 or not is_whisker(line, way, ratio, slack: -1e-9)
         continue
       }
 
-      expect is_whisker(line, way, ways, ratio)
+      expect is_whisker(line, way, ratio, slack: 1e-9)
       if cuts.any(cut => cut.far == way.near) { continue }
 
       // The junction that it's cut from is still a line, and has lost its shortest dead ends.
@@ -116,4 +126,8 @@ test "the whiskers of a small shape are cut, and nothing else" (sample: Sample, 
 
 test "the whiskers of a long tree are cut, and nothing else" (seed: u64, pin_seed: u64) {
   expect_just_whiskers_are_cut(samples.tree(seed), pin_seed)
+}
+
+test "the whiskers of a blob's thin roots are cut, and nothing else" (seed: u64, pin_seed: u64) {
+  expect_just_whiskers_are_cut(samples.bulb(seed), pin_seed)
 }

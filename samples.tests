@@ -138,3 +138,24 @@ pub fn beads(radius: Size, spacing: Size, spur: Int) -> Grid {
       or (x > 0 and x % spacing == 0 and 0 <= across <= spur)
   })
 }
+
+// A round blob with thin roots, which fork again and again. The twigs are long for the roots that
+// they grow from, but may be short for the blob.
+pub fn bulb(seed: u64) -> Grid {
+  var rng = random.new(seed), roots = List<Stroke>()
+  radius = 4.0 + 8.0 * rng.float()
+  for _ in 0..=rng.below(3) {
+    var from = (40.0, 40.0), angle = tau * rng.float(), length = radius + 2.0 + 4.0 * rng.float()
+    for _ in 0..=rng.below(3) {
+      to = (from.0 + length * angle.cos(), from.1 + length * angle.sin())
+      (turn, twig) = (if rng.below(2) == 0 { 0.7 } else { -0.7 }, 2.0 + 4.0 * rng.float())
+      tip = (to.0 + twig * (angle - turn).cos(), to.1 + twig * (angle - turn).sin())
+      roots.extend([Stroke { from, to, radius: 0.6 }, Stroke { from: to, to: tip, radius: 0.6 }])
+      (from, angle, length) = (to, angle + turn, 3.0 + 4.0 * rng.float())
+    }
+  }
+
+  Grid.filled_by(81, 81, (x, y) => {
+    F64(x - 40).hypot(F64(y - 40)) <= radius or roots.any(root => root.covers(x, y))
+  })
+}
