@@ -68,11 +68,12 @@ middle and its width is one too few.
 
 ## Pruning
 
-A dead end is a branch that leads to no loop and no pin. It's a whisker if its farthest tip is less
-than `whisker_ratio` times the shape's width from its junction, or if it's a twig of a stretch that's
-so short. Whiskers go shortest first, until their junction is a plain line. Then, where a line's end
-swerves out to a corner of the shape, that hook is trimmed if it's as short. Last, any dead end
-that this has made into a whisker goes too.
+A dead end is a branch that leads to no loop and no pin. In a piece that has neither, dead ends lead
+away from the middle of its longest path, so the branch with that middle leads both ways. A dead end
+is a whisker if its farthest tip is less than `whisker_ratio` times the shape's width from its
+junction, or if it's a twig of a stretch that's so short. Whiskers go shortest first, until their
+junction is a plain line. Then, where a line's end swerves out to a corner of the shape, that hook
+is trimmed if it's as short. Last, any dead end that this has made into a whisker goes too.
 
 Raise the ratio for ragged shapes. At 0 nothing is pruned. At infinity, every side branch goes
 that doesn't lead to a loop or a pin, and a piece that has neither keeps its longest path.

@@ -4,7 +4,26 @@ import ./tracing { Centerline }
 
 // A branch that hangs from the node `base`. Beyond its other node, `outer`, there are only more
 // dead ends. Its reach is the length of the way from its base to the farthest tip.
-internal data DeadEnd { branch: Int, base: Int, outer: Int, reach: F64 }
+internal data DeadEnd {
+  branch: Int,
+  base: Int,
+  outer: Int,
+  reach: F64,
+
+  // The middle branch of a piece with no loop or pin leads out to tips in both directions. This is
+  // its reach from `outer`.
+  reach_back: F64? = none,
+}
+
+internal fn DeadEnd.turned_around(self) -> DeadEnd? {
+  DeadEnd {
+    branch: @branch,
+    base: @outer,
+    outer: @base,
+    reach: try @reach_back,
+    reach_back: @reach,
+  }
+}
 
 // Returns the dead ends by rising reach, so each comes before the one that it hangs from.
 //
@@ -19,13 +38,22 @@ internal fn find(line: Centerline) -> List<DeadEnd> {
 
   for node in 0..line.nodes.size { walk.go_on_from(node, 0.0) }
 
-  var found = List<DeadEnd>()
+  var found = List<DeadEnd>(), farthest_tip = List.filled(line.nodes.size, 0.0)
   while walk.under_way.pop(arrives_sooner) is some(dead_end) {
     decreases walk.ways_left()
 
-    found.push(dead_end)
-    walk.awaited[dead_end.base] -= 1
-    walk.go_on_from(dead_end.base, dead_end.reach)
+    base = dead_end.base
+    walk.awaited[base] -= 1
+    is_middle = walk.awaited[base] == 0 and not line.nodes[base].is_pinned
+    reach_back: F64? = if is_middle {
+      farthest_tip[base] + line.branches[dead_end.branch].length()
+    } else {
+      none
+    }
+
+    found.push(DeadEnd { ..dead_end, reach_back })
+    farthest_tip[base] = dead_end.reach
+    walk.go_on_from(base, dead_end.reach)
   }
 
   found

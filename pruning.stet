@@ -75,6 +75,11 @@ fn choose_cuts(line: Centerline, ratio: F64) -> List<DeadEnd> {
       or is_short(candidate.reach, line.nodes[candidate.base].point, ratio)
     has_short_twigs[candidate.outer] =
       is_whisker[candidate.outer] or has_short_end(line, candidate, ratio)
+
+    // A middle branch comes before the rest of its piece, and has twigs at its base too.
+    if candidate.turned_around() is some(back) {
+      has_short_twigs[back.outer] = has_short_end(line, back, ratio)
+    }
   }
 
   // The shortest go first, and a node's last two branches are a line, which stays. So no cut
