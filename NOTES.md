@@ -10,9 +10,16 @@
   changes when it's thinned again. So it goes with the whisker, as may a solid clump around it, and
   the line cuts the corner. Should it stay instead?
 - Is it all right that the limit between a taper and a hook, 60 degrees, is only sharp for a corner
-  that points along a row or a column? At other slants, the grid's steps can make one of 48 to 60
-  degrees lose a few cells (7 at most, where I measured). A margin for the steps stops that, but
-  leaves the hooks on narrow flat-ended strokes, so there's none.
+  that's centered on a row or a column? Otherwise the line may stop short of a corner of 40 to 58
+  degrees (by 14 cells at most, where I measured), and far short of one of just 60. One of up to
+  about 65 may keep its line. A margin for the grid's steps helps the first, but leaves more hooks
+  on narrow flat-ended strokes, so there's none. Some strokes under 9 cells wide keep theirs anyway.
+- Should a dead end be measured again once its hook is trimmed? It is now, so a pointed branch of up
+  to about two widths can go entirely, and a line's end can give way to a side branch. Measuring it
+  just once would keep those, and leave stubs that are shorter than one width.
+- Should a piece's line be the same whatever else is in the grid? When two whiskers are exactly as
+  long and one has to stay, the choice now depends on the other pieces, so two copies of a letter
+  can differ by a twig. Breaking ties by position would make them the same.
 
 ## Rules that must always hold
 1. The centerline lies within my shape.
@@ -21,6 +28,7 @@
 4. Pruning removes only dead-end branches, and never one that leads to a pin.
 5. Thinning a grid that's already thinned changes nothing.
 6. The clearance at each point is the true distance to the nearest empty cell.
+7. No part of my shape that's long for its thickness is left without a line.
 
 ## Other rules that a user would notice
 - Junctions are single cells and aren't merged, so a crossing may be two junctions close together.
@@ -30,6 +38,7 @@
 - A line's end is a hook if it loses over half a cell of clearance for each cell of its length. A
   line into a corner of 60 degrees or less doesn't, so it's a taper and isn't trimmed, but see the
   open question on slanted corners.
-- A dead end is measured again once its hook is trimmed, and goes if it's short then.
+- A taper has a line down its middle, at least from where it's 7 cells wide.
+- Hooks are trimmed once. If a side branch then becomes the line's end, it isn't trimmed again.
 - A round blob becomes a dot, or a line of a few cells.
 - A negative or NaN ratio, or setting a cell outside the grid, is the caller's bug and panics.

@@ -76,7 +76,8 @@ junction is a plain line. Then, where a line's end swerves out to a corner of th
 is trimmed if it's as short. Last, any dead end that this has made into a whisker goes too.
 
 Raise the ratio for ragged shapes. At 0 nothing is pruned. At infinity, every side branch goes
-that doesn't lead to a loop or a pin, and a piece that has neither keeps its longest path.
+that doesn't lead to a loop or a pin, and a piece that has neither keeps its longest path, less any
+hooks.
 
 ## Speed
 
@@ -118,9 +119,9 @@ ends, or none.
 
 ## What's only tested
 
-- Which dead ends are cut. One round of cuts is compared with a plain search, on small shapes and on
-  long trees. In the whole result, long branches stay, and nothing that's pruned is far from what's
-  left.
+- Which dead ends are cut. One round of cuts is compared with a plain search, on small shapes,
+  long trees and blobs with roots. In the whole result, long branches stay, and nothing that's
+  pruned is far from what's left.
 - Which ends are hooks, and the default ratio.
 - That the graph has a loop for each hole, on every grid of 4 by 4 and on generated shapes.
 - That lines run down the middle of strokes and tapers, for their whole length. A dot would meet
