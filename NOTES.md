@@ -28,7 +28,7 @@
 4. Pruning removes only dead-end branches, and never one that leads to a pin.
 5. Thinning a grid that's already thinned changes nothing.
 6. The clearance at each point is the true distance to the nearest empty cell.
-7. No part of my shape that's long for its thickness is left without a line.
+7. At the default ratio, no stretch of my shape that's several widths long is left without a line.
 
 ## Other rules that a user would notice
 - Junctions are single cells and aren't merged, so a crossing may be two junctions close together.
