@@ -25,24 +25,30 @@ pub data Topology { pieces: Int, holes: Int }
 pub fn topology(grid: Grid) -> Topology {
   // One group of empty cells is the outside, which isn't a hole.
   Topology {
-    pieces: count_groups(cells_where(grid, true), joins_corners: true),
-    holes: count_groups(cells_where(grid, false), joins_corners: false) - 1,
+    pieces: pieces(grid).size,
+    holes: groups_of(cells_where(grid, false), joins_corners: false).size - 1,
   }
 }
 
-// Counts by flood fill.
-fn count_groups(cells: [Cell], joins_corners: Bool) -> Int {
-  var unseen = Set.of(cells), groups = 0
+pub fn pieces(grid: Grid) -> List<List<Cell>> {
+  groups_of(cells_where(grid, true), joins_corners: true)
+}
+
+// Groups cells by flood fill.
+fn groups_of(cells: [Cell], joins_corners: Bool) -> List<List<Cell>> {
+  var unseen = Set.of(cells), groups = List<List<Cell>>()
   for first in cells {
     if not unseen.swap_remove(first) { continue }
-    groups += 1
-    var flood: List<Cell> = [first]
+    var flood: List<Cell> = [first], group = List<Cell>()
     while flood.pop() is some(cell) {
+      group.push(cell)
       for next in around(cell) {
         is_joined = joins_corners or squared_distance(cell, next) == 1
         if is_joined and unseen.swap_remove(next) { flood.push(next) }
       }
     }
+
+    groups.push(group)
   }
 
   groups

@@ -33,6 +33,14 @@ fn distance_to_farthest_tip(line: Centerline, way: Way) -> F64 {
   line.branches[way.branch].length() + beyond
 }
 
+// The row and the column of a way's farthest tip, or of the first one if it has several.
+fn first_farthest_tip(line: Centerline, way: Way) -> (Int, Int) {
+  beyond = distance_to_farthest_tip(line, way) - line.branches[way.branch].length()
+  far = line.nodes[way.far].point
+  longest = ways_on(line, way).filter(next => distance_to_farthest_tip(line, next) > beyond - 1e-9)
+  longest.map(next => first_farthest_tip(line, next)).min() else (far.y, far.x)
+}
+
 // Whether, from some point of a way, all that's beyond it is short for the width there.
 fn has_short_stretch(line: Centerline, way: Way, ratio: F64) -> Bool {
   branch = line.branches[way.branch]
@@ -111,10 +119,15 @@ fn expect_just_whiskers_are_cut(shape: Grid, pin_seed: u64) {
       expect is_whisker(line, way, ratio, slack: 1e-9)
       if cuts.any(cut => cut.far == way.near) { continue }
 
-      // The junction that it's cut from is still a line, and has lost its shortest dead ends.
+      // The junction that it's cut from is still a line, and has lost its shortest dead ends. Of
+      // equal ones, it has kept the first in reading order.
       expect left.size >= 2
       for kept in left.filter(other => ways.has(other)) {
-        expect distance_to_farthest_tip(line, way) < distance_to_farthest_tip(line, kept) + 1e-9
+        lead = distance_to_farthest_tip(line, kept) - distance_to_farthest_tip(line, way)
+        expect lead > -1e-9
+        if lead < 1e-9 {
+          expect first_farthest_tip(line, kept) < first_farthest_tip(line, way)
+        }
       }
     }
   }
@@ -130,4 +143,11 @@ test "the whiskers of a long tree are cut, and nothing else" (seed: u64, pin_see
 
 test "the whiskers of a blob's thin roots are cut, and nothing else" (seed: u64, pin_seed: u64) {
   expect_just_whiskers_are_cut(samples.bulb(seed), pin_seed)
+}
+
+test "the whiskers of a fork with equal prongs are cut, and nothing else" (
+  seed: u64,
+  pin_seed: u64,
+) {
+  expect_just_whiskers_are_cut(samples.fork(seed), pin_seed)
 }

@@ -159,3 +159,27 @@ pub fn bulb(seed: u64) -> Grid {
     F64(x - 40).hypot(F64(y - 40)) <= radius or roots.any(root => root.covers(x, y))
   })
 }
+
+// A thin stem with two prongs, which points up, down, left or right. The prongs take the same steps
+// in different orders, so they're exactly as long. Each has twigs of its own.
+pub fn fork(seed: u64) -> Grid {
+  var rng = random.new(seed)
+  var cells = Set.of(List.filled_by(16, along => (0, -along)))
+  var sidesteps = List.filled_by(rng.below(9), _ => Int(rng.below(4) > 0))
+  for side in [-1, 1] {
+    rng.shuffle(edit sidesteps)
+    var across = side
+    cells.add((across, 1))
+    for i, sidestep in sidesteps {
+      if sidestep == 1 and rng.below(2) == 0 { cells.add((across + side, i)) }
+      across += side * sidestep
+      cells.add((across, i + 2))
+    }
+  }
+
+  (is_upright, direction) = (rng.below(2) == 0, 2 * rng.below(2) - 1)
+  Grid.filled_by(31, 31, (x, y) => {
+    (across, along) = if is_upright { (x - 15, y - 15) } else { (y - 15, x - 15) }
+    cells.has((across, direction * along))
+  })
+}
