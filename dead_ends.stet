@@ -1,6 +1,6 @@
 // Finds the branches that lead nowhere: to no loop and to no pin.
 
-import ./tracing { Centerline }
+import ./tracing { Centerline, Steps }
 
 // A branch that hangs from the node `base`. Beyond its other node, `outer`, there are only more
 // dead ends. Its reach is the length of the way from its base to the farthest tip.
@@ -25,7 +25,8 @@ internal fn DeadEnd.turned_around(self) -> DeadEnd? {
   }
 }
 
-// Returns the dead ends by rising reach, so each comes before the one that it hangs from.
+// Returns the dead ends by rising reach, so each comes before the one that it hangs from. Of
+// equal ones, that whose farthest tip is first in reading order comes last, as if it were longer.
 //
 // This walks in from all the tips at one speed. In a piece with no loop or pin, where every branch
 // is a dead end both ways, they therefore all hang toward the middle of its longest path.
@@ -36,28 +37,34 @@ internal fn find(line: Centerline) -> List<DeadEnd> {
     is_entered: List.filled(line.branches.size, false),
   }
 
-  for node in 0..line.nodes.size { walk.go_on_from(node, 0.0) }
+  for index, node in line.nodes {
+    walk.go_on_from(index, tip: line.grid.index_of(node.point.x, node.point.y), walked: Steps {})
+  }
 
-  var found = List<DeadEnd>(), farthest_tip = List.filled(line.nodes.size, 0.0)
-  while walk.under_way.pop(arrives_sooner) is some(dead_end) {
+  var found = List<DeadEnd>(), farthest_tip = List.filled(line.nodes.size, Steps {})
+  while walk.under_way.pop(arrives_sooner) is some(arrival) {
     decreases walk.ways_left()
 
-    base = dead_end.base
+    Arrival { branch, base, outer, tip, steps } = arrival
     walk.awaited[base] -= 1
     is_middle = walk.awaited[base] == 0 and not line.nodes[base].is_pinned
     reach_back: F64? = if is_middle {
-      farthest_tip[base] + line.branches[dead_end.branch].length()
+      farthest_tip[base].plus(line.branches[branch].steps()).length()
     } else {
       none
     }
 
-    found.push(DeadEnd { ..dead_end, reach_back })
-    farthest_tip[base] = dead_end.reach
-    walk.go_on_from(base, dead_end.reach)
+    found.push(DeadEnd { branch, base, outer, reach: steps.length(), reach_back })
+    farthest_tip[base] = steps
+    walk.go_on_from(base, tip, steps)
   }
 
   found
 }
+
+// A dead end that the walk is coming along. `tip` is where its farthest tip is in the grid's cells,
+// which are in reading order, and `steps` lead from there to its base.
+type Arrival { branch: Int, base: Int, outer: Int, tip: Int, steps: Steps }
 
 type Walk {
   line: read Centerline,
@@ -65,7 +72,7 @@ type Walk {
   // For each node, how many of its branches the walk hasn't arrived by.
   awaited: List<Int>,
   is_entered: List<Bool>,
-  under_way: Heap<DeadEnd> = Heap(),
+  under_way: Heap<Arrival> = Heap(),
 }
 
 spec fn Walk.ways_left(self) -> Int {
@@ -73,7 +80,7 @@ spec fn Walk.ways_left(self) -> Int {
 }
 
 // Leaves a node if it has just one way left, unless the walk is already coming along that way.
-fn Walk.go_on_from(edit self, outer: Int, distance: F64) {
+fn Walk.go_on_from(edit self, outer: Int, tip: Int, walked: Steps) {
   claim @ways_left() == (old self).ways_left()
 
   node = @line.nodes[outer]
@@ -83,7 +90,13 @@ fn Walk.go_on_from(edit self, outer: Int, distance: F64) {
 
   way = @line.branches[branch]
   base = if way.from == outer { way.to } else { way.from }
-  @under_way.push(DeadEnd { branch, base, outer, reach: distance + way.length() }, arrives_sooner)
+  steps = walked.plus(way.steps())
+  @under_way.push(Arrival { branch, base, outer, tip, steps }, arrives_sooner)
 }
 
-fn arrives_sooner(a: DeadEnd, b: DeadEnd) -> Bool { a.reach < b.reach }
+// No two that are under way share a tip, so this leaves no tie to the heap. It would settle one by
+// what else it holds, which includes other pieces.
+fn arrives_sooner(a: Arrival, b: Arrival) -> Bool {
+  (a_reach, b_reach) = (a.steps.length(), b.steps.length())
+  if a_reach == b_reach { a.tip > b.tip } else { a_reach < b_reach }
+}

@@ -83,7 +83,8 @@ fn choose_cuts(line: Centerline, ratio: F64) -> List<DeadEnd> {
   }
 
   // The shortest go first, and a node's last two branches are a line, which stays. So no cut
-  // shortens the reach of what it hangs from, and a ragged line isn't eaten from its end.
+  // shortens the reach of what it hangs from, and a ragged line isn't eaten from its end. The
+  // candidates' order also settles which of two equal whiskers stays.
   var branches_left = line.nodes.map(node => node.branches.size)
   var is_cut = List.filled(line.nodes.size, false)
   for candidate in candidates {

@@ -54,14 +54,24 @@ pub fn Node.kind(self) -> NodeKind {
 internal fn Node.is_loose_end(self) -> Bool { @kind() == :end and not @is_pinned }
 
 // The length of the polyline, in which a diagonal step counts as the square root of 2.
-pub fn Branch.length(self) -> F64 {
-  var diagonal_steps = 0
-  for i in 1..@points.size {
-    diagonal_steps += Int(@points[i].is_diagonal_to(@points[i - 1]))
-  }
+pub fn Branch.length(self) -> F64 { @steps().length() }
 
-  F64(@points.size - 1 - diagonal_steps) + F64(diagonal_steps) * 2.0.sqrt()
+internal fn Branch.steps(self) -> Steps {
+  var diagonal = 0
+  for i in 1..@points.size { diagonal += Int(@points[i].is_diagonal_to(@points[i - 1])) }
+
+  Steps { straight: @points.size - 1 - diagonal, diagonal }
 }
+
+// How many steps of each kind a way takes. Add these, and not their lengths, since rounding could
+// then make one of two equal ways the longer.
+internal data Steps { straight: Int = 0, diagonal: Int = 0 }
+
+internal fn Steps.plus(self, other: Steps) -> Steps {
+  Steps { straight: @straight + other.straight, diagonal: @diagonal + other.diagonal }
+}
+
+internal fn Steps.length(self) -> F64 { F64(@straight) + F64(@diagonal) * 2.0.sqrt() }
 
 // Makes a node of each pin, and of each cell that hasn't exactly two links, and follows the links
 // between them.

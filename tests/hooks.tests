@@ -33,9 +33,9 @@ fn diamond() -> Grid {
 }
 
 test "a blob shrinks to its middle, unless the ratio is too small for its hooks" {
-  // The very middle goes as a spare corner, while two of the four arms are still there.
+  // The very middle goes as a spare corner, while the top and left arms are still there.
   expect find(diamond()).nodes.map(node => node.point.cell())
-    == [Cell { x: 9, y: 8 }, Cell { x: 8, y: 9 }]
+    == [Cell { x: 8, y: 7 }, Cell { x: 7, y: 8 }]
   expect find(diamond(), whisker_ratio: 0.5).branches.size == 4
 }
 
