@@ -66,6 +66,11 @@ If one isn't on a filled cell, `find` and `thin` fail with `PinOutsideShape`.
 A line lies on cells, so where a shape is an even number of cells thick, it's half a cell off the
 middle and its width is one too few.
 
+A piece's centerline depends only on that piece's cells, its own pins and the ratio. Other pieces,
+their pins, the grid's size and the piece's place in it make no difference to `thin` or `find`, even
+if it lies in another piece's hole. Only the numbering of nodes and branches may differ. A mirrored
+or turned copy needn't match.
+
 ## Pruning
 
 A dead end is a branch that leads to no loop and no pin. In a piece that has neither, dead ends lead
@@ -73,7 +78,15 @@ away from the middle of its longest path, so the branch with that middle leads b
 is a whisker if its farthest tip is less than `whisker_ratio` times the shape's width from its
 junction, or if it's a twig of a stretch that's so short. Whiskers go shortest first, until their
 junction is a plain line. Then, where a line's end swerves out to a corner of the shape, that hook
-is trimmed if it's as short. Last, any dead end that this has made into a whisker goes too.
+is trimmed if it's as short. Last, any dead end that this has made into a whisker goes too. So a
+pointed branch of up to about two widths can go. A pin or a lower ratio keeps it.
+
+When whiskers at one junction are exactly as long and not all can go, those whose farthest tips come
+first in reading order stay: the top row first, and then left to right. If a whisker has several
+farthest tips, the first of them counts. So the line of a T with short, equal arms turns left.
+
+A line into a corner of about 60 degrees or less isn't a hook. That limit is soft, so a line may
+stop short of a slanted corner.
 
 Raise the ratio for ragged shapes. At 0 nothing is pruned. At infinity, every side branch goes
 that doesn't lead to a loop or a pin, and a piece that has neither keeps its longest path, less any
@@ -119,9 +132,11 @@ ends, or none.
 
 ## What's only tested
 
-- Which dead ends are cut. One round of cuts is compared with a plain search, on small shapes,
-  long trees and blobs with roots. In the whole result, long branches stay, and nothing that's
-  pruned is far from what's left.
+- Which dead ends are cut, and which of equal whiskers stay. One round of cuts is compared with a
+  plain search, on small shapes, long trees, blobs with roots and forks with equal prongs. In the
+  whole result, long branches stay, and nothing that's pruned is far from what's left.
+- That a piece gets the same centerline anywhere. Each piece of a generated shape is compared with
+  itself alone, in a grid that just fits it.
 - Which ends are hooks, and the default ratio.
 - That the graph has a loop for each hole, on every grid of 4 by 4 and on generated shapes.
 - That lines run down the middle of strokes and tapers, for their whole length. A dot would meet
