@@ -1,10 +1,17 @@
 # Notes
 
 ## Open questions
-- Should a stretch that's exactly as long as the limit always keep its twigs? Measured from a
-  junction, it does. Measured from partway along a branch that has diagonal steps, rounding can make
-  it count as short, and it loses a twig. That's rare, and the same in every copy of a piece. It's
-  left as it is, since mending it would change answers that have no tie between whiskers.
+- Is it right to bridge a gap that only appears once a pinhole is filled? The three steps, taken
+  once each, can leave one, and a second cleaning would then change the grid, against rule 12. It
+  takes marks that block every other line between two pieces. Below, with gap and pinhole limits of
+  1 and a mark at each `m`, filling (1, 1) makes (2, 2) a gap. I kept rule 12: bridging and filling
+  pinholes repeat until neither finds anything, so the pieces are joined. The other way would be to
+  leave that pinhole open. For now, a mark at (2, 2) keeps them apart.
+
+      .#..
+      #.#.
+      .#.m
+      ..m#
 
 ## Rules that must always hold
 1. The centerline lies within my shape.
@@ -16,11 +23,17 @@
 7. At the default ratio, no stretch of my shape that's several widths long is left without a line.
 8. A piece gets the same centerline wherever I put it, and whatever else is in the grid.
 9. Of equal whiskers that can't all go, the first in reading order stay.
+10. Cleaning empties only specks, and fills only gaps and pinholes. It never splits a piece, loses a
+    pin or fills a mark.
+11. With a gap limit of 0, cleaning never joins two pieces or makes a hole.
+12. Cleaning a cleaned grid, with the same limits, pins and marks, changes nothing and reports
+    nothing.
 
 ## Other rules that a user would notice
 - Filled cells join at corners, and empty ones don't. So a diagonal stroke is one piece, and a
   diamond outline has a hole.
-- Short means under one width at the junction, times the ratio.
+- Short means under one width at the junction, times the ratio. A stretch that's exactly that long
+  isn't short, wherever it's measured from.
 - A spare corner goes with its whisker, as may a solid clump around it, and the line cuts the
   corner. Otherwise the centerline would change when it's thinned again.
 - If the middle of a piece's longest path is exactly at a junction, the branch that leads both ways
@@ -39,4 +52,7 @@
 - Hooks are trimmed once, and a dead end is then measured again. So a line's end can give way to a
   side branch, which isn't trimmed again.
 - A round blob becomes a dot, or a line of a few cells.
-- A negative or NaN ratio, or setting a cell outside the grid, is the caller's bug and panics.
+- Only a pin on one of its own cells saves a piece from being a speck. A pin in its hole doesn't.
+- With a gap limit of up to 5, a scan of 4096 by 4096 is cleaned in seconds, not minutes.
+- A negative or NaN ratio, a negative limit for cleaning, or setting a cell outside the grid, is the
+  caller's bug and panics.
