@@ -3,16 +3,16 @@
 import ./tracing { Centerline, Steps }
 
 // A branch that hangs from the node `base`. Beyond its other node, `outer`, there are only more
-// dead ends. Its reach is the length of the way from its base to the farthest tip.
+// dead ends. Its reach is the steps of the way from its base to the farthest tip.
 internal data DeadEnd {
   branch: Int,
   base: Int,
   outer: Int,
-  reach: F64,
+  reach: Steps,
 
   // The middle branch of a piece with no loop or pin leads out to tips in both directions. This is
   // its reach from `outer`.
-  reach_back: F64? = none,
+  reach_back: Steps? = none,
 }
 
 internal fn DeadEnd.turned_around(self) -> DeadEnd? {
@@ -48,13 +48,13 @@ internal fn find(line: Centerline) -> List<DeadEnd> {
     Arrival { branch, base, outer, tip, steps } = arrival
     walk.awaited[base] -= 1
     is_middle = walk.awaited[base] == 0 and not line.nodes[base].is_pinned
-    reach_back: F64? = if is_middle {
-      farthest_tip[base].plus(line.branches[branch].steps()).length()
+    reach_back: Steps? = if is_middle {
+      farthest_tip[base].plus(line.branches[branch].steps())
     } else {
       none
     }
 
-    found.push(DeadEnd { branch, base, outer, reach: steps.length(), reach_back })
+    found.push(DeadEnd { branch, base, outer, reach: steps, reach_back })
     farthest_tip[base] = steps
     walk.go_on_from(base, tip, steps)
   }

@@ -7,7 +7,7 @@ fn dead_ends_of(picture: Str, pins: [Cell] = []) -> List<Text> {
   expect line.grid == Grid.parse(picture)
   find(line).map(dead_end => {
     (outer, base) = (line.nodes[dead_end.outer].point, line.nodes[dead_end.base].point)
-    "{outer.x},{outer.y} to {base.x},{base.y}: {dead_end.reach.to_fixed(1)}"
+    "{outer.x},{outer.y} to {base.x},{base.y}: {dead_end.reach.length().to_fixed(1)}"
   })
 }
 

@@ -7,7 +7,7 @@ import ./hooks
 import ./neighborhood { Neighborhood }
 import ./thinning
 import ./topology { is_reduction, keeps_pins }
-import ./tracing { Centerline, Point }
+import ./tracing { Centerline, Point, Steps }
 
 // Traces thinned lines and prunes them, until they're both thin and free of whiskers.
 internal fn prune(
@@ -107,13 +107,13 @@ fn has_short_end(line: Centerline, dead_end: DeadEnd, ratio: F64) -> Bool {
   var reach = dead_end.reach
   for i in reverse 1..points.size {
     if is_short(reach, points[i], ratio) { return true }
-    reach -= points[i].step_to(points[i - 1])
+    reach = reach.without_step(points[i], points[i - 1])
   }
 
   false
 }
 
-fn is_short(reach: F64, from: Point, ratio: F64) -> Bool { reach < ratio * from.width() }
+fn is_short(reach: Steps, from: Point, ratio: F64) -> Bool { reach.length() < ratio * from.width() }
 
 // Whatever chose the points, each can only go as the unpinned last cell of a line.
 fn remove_loose_ends(edit grid: Grid, pins: Grid, points: [Point]) {

@@ -41,13 +41,16 @@ fn first_farthest_tip(line: Centerline, way: Way) -> (Int, Int) {
   longest.map(next => first_farthest_tip(line, next)).min() else (far.y, far.x)
 }
 
+// A length that's exactly the limit isn't under it, however this search's sums were rounded.
+fn is_under(length: F64, limit: F64) -> Bool { length < limit - 1e-9 }
+
 // Whether, from some point of a way, all that's beyond it is short for the width there.
 fn has_short_stretch(line: Centerline, way: Way, ratio: F64) -> Bool {
   branch = line.branches[way.branch]
   points = if branch.from == way.near { copy branch.points } else { branch.points.reversed() }
   var distance = distance_to_farthest_tip(line, way)
   for i in 0..points.size - 1 {
-    if distance < ratio * (2.0 * points[i].clearance - 1.0) { return true }
+    if is_under(distance, ratio * (2.0 * points[i].clearance - 1.0)) { return true }
     distance -= F64(points[i + 1].x - points[i].x).hypot(F64(points[i + 1].y - points[i].y))
   }
 
@@ -75,7 +78,7 @@ fn is_twig_of_short_stretch(line: Centerline, twig: Way, ratio: F64, slack: F64)
 
 // Whether a dead end is short for its own junction, or is a twig of a stretch that's short.
 fn is_whisker(line: Centerline, way: Way, ratio: F64, slack: F64) -> Bool {
-  distance_to_farthest_tip(line, way) < ratio * line.nodes[way.near].point.width()
+  is_under(distance_to_farthest_tip(line, way), ratio * line.nodes[way.near].point.width())
     or is_twig_of_short_stretch(line, way, ratio, slack)
 }
 
@@ -89,7 +92,7 @@ fn checked_dead_ends(line: Centerline) -> List<Way> {
   for dead_end in found {
     expect ways_from(line, dead_end.base).has(way_of(dead_end))
     expect leads_nowhere(line, way_of(dead_end))
-    expect (dead_end.reach - distance_to_farthest_tip(line, way_of(dead_end))).abs() < 1e-9
+    expect (dead_end.reach.length() - distance_to_farthest_tip(line, way_of(dead_end))).abs() < 1e-9
   }
 
   for node in 0..line.nodes.size {
@@ -105,8 +108,8 @@ fn expect_just_whiskers_are_cut(shape: Grid, pin_seed: u64) {
   line = centerline.find(shape, samples.pins_in(shape, pin_seed), 0.0)
   ways = checked_dead_ends(line)
 
-  // No length is exactly these ratios times a width, so rounding can't decide a case.
-  for ratio in [0.503, 1.003, 3.003, 20.003, F64.infinity()] {
+  // A length can be exactly a whole ratio times a width, but not one of the others.
+  for ratio in [0.503, 1.0, 1.003, 2.0, 3.0, 3.003, 20.003, F64.infinity()] {
     cuts = choose_cuts(line, ratio).map(way_of)
     for way in ways {
       left = ways_from(line, way.near).filter(other => cuts.all(cut => cut.branch != other.branch))

@@ -71,6 +71,12 @@ internal fn Steps.plus(self, other: Steps) -> Steps {
   Steps { straight: @straight + other.straight, diagonal: @diagonal + other.diagonal }
 }
 
+// What's left of a way after its step between two neighboring points.
+internal fn Steps.without_step(self, from: Point, to: Point) -> Steps {
+  diagonal = Int(from.is_diagonal_to(to))
+  Steps { straight: @straight - (1 - diagonal), diagonal: @diagonal - diagonal }
+}
+
 internal fn Steps.length(self) -> F64 { F64(@straight) + F64(@diagonal) * 2.0.sqrt() }
 
 // Makes a node of each pin, and of each cell that hasn't exactly two links, and follows the links

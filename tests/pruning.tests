@@ -45,6 +45,59 @@ test "a branch of exactly the least length stays" {
   expect ends(find(lines, whisker_ratio: 2.01)).size == 2
 }
 
+test "a stretch of exactly the least length isn't short, even from partway along a branch" {
+  shape = Grid.parse("""
+    #........
+    .#.......
+    ..#......
+    ...#####.
+    ...#####.
+    ...#####.
+    ...#####.
+    ...#####.
+    .....####
+    .....#...
+    """)
+
+  pins = [Cell { x: 0, y: 0 }]
+  expect find(shape, pins) == find(shape, pins, 0.99)
+  expect "{find(shape, pins).grid}" == """
+    #........
+    .#.......
+    ..#......
+    ...#.....
+    ....#....
+    .....#...
+    .....#...
+    ......#..
+    ......###
+    .....#...
+    """
+}
+
+test "such a stretch keeps its twig after any number of diagonal steps" {
+  // Just above the fork, the shape is 3 wide, and it's 3 straight steps to the farthest tip.
+  lead = each(1..=40)
+  head = Grid.parse("""
+    #####.
+    #####.
+    #####.
+    #####.
+    #####.
+    ..####
+    ..#...
+    """)
+
+  shape = Grid.filled_by(lead + 6, lead + 7, (x, y) => {
+    (x == y and x < lead) or head.is_filled(x - lead, y - lead)
+  })
+
+  pins = [Cell { x: 0, y: 0 }]
+  expect find(shape, pins).grid.is_filled(lead + 2, lead + 6)
+  expect find(shape, pins) == find(shape, pins, 0.99)
+  expect not find(shape, pins, 1.01).grid.is_filled(lead + 2, lead + 6)
+}
+
 test "a whisker goes even if its tip has a fork that's long for the thin place it's in" {
   shape = Grid.filled_by(61, 24, (x, y) => y >= 3 or (x - 30).abs() == 2 - y)
   expect ends(find(shape, whisker_ratio: 0.0)).size == 4
