@@ -4,6 +4,7 @@ pub module
 
 part proofs/points
 
+import ./cleaning
 import ./clearance
 import ./graph_rules { draws_its_grid, is_measured, is_on, marks_pins, spot, takes_clearances_from }
 import ./grid
@@ -20,6 +21,8 @@ pub type Node = tracing.Node
 pub type NodeKind = tracing.NodeKind
 pub type Branch = tracing.Branch
 pub type Point = tracing.Point
+pub type Cleaned = cleaning.Cleaned
+pub type CleaningReport = cleaning.CleaningReport
 
 // A pin has to be on a filled cell, or the centerline couldn't both reach it and stay in the shape.
 pub data PinOutsideShape { pin: Cell }
@@ -76,6 +79,21 @@ pub fn thin(shape: Grid, pins: [Cell] = []) -> Grid fails PinOutsideShape {
   claim if succeeds and is_thinned(shape, pins) { result == shape }
 
   peeled(shape, pin_grid(shape, pins), clearance.squared_clearances(shape))
+}
+
+// A number of cells. 0 turns its step of cleaning off.
+pub type CleaningLimit = Int where it >= 0
+
+// Cleans a scan, for `find` or `thin`. It drops specks, which are pieces with no pin and at most
+// `speck_limit` cells. Each pin has to be filled in the result.
+pub fn clean(scan: Grid, speck_limit: CleaningLimit = 0, pins: [Cell] = []) -> Cleaned
+    fails PinOutsideShape {
+  cleaned = cleaning.clean(scan, speck_limit, scan.with_just(pins))
+  if pins.first_where(pin => not cleaned.grid.is_filled(pin.x, pin.y)) is some(pin) {
+    fail PinOutsideShape { pin }
+  }
+
+  cleaned
 }
 
 fn peeled(shape: Grid, pinned: Grid, squared_clearances: [Int]) -> Grid {

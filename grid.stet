@@ -94,6 +94,22 @@ pub fn Grid.set(edit self, x: Int, y: Int, is_filled: Bool) {
   @cells[@index_of(x, y)] = is_filled
 }
 
+// Whether a cell is inside the grid.
+internal fn Grid.contains(self, cell: Cell) -> Bool {
+  0 <= cell.x < @width and 0 <= cell.y < @height
+}
+
+// Returns a grid of this size in which just the given cells are filled, of those that are inside
+// it.
+internal fn Grid.with_just(self, cells: [Cell]) -> Grid {
+  var chosen = Grid.new(@width, @height)
+  for cell in cells {
+    if @contains(cell) { chosen.set(cell.x, cell.y, true) }
+  }
+
+  chosen
+}
+
 internal fn Grid.clear(edit self, index: Int) { @cells[index] = false }
 
 // The distance in `cells` from a cell to the one below it.

@@ -1,0 +1,46 @@
+// Finds the small pieces of a grid, without going through all of a large one each time.
+
+import ./grid { Grid }
+import ./neighborhood { neighbors }
+
+// Floods are numbered from 1.
+internal type Floods {
+  // For each of a grid's cells, the last flood that reached it, or 0.
+  last_at: List<Int>,
+  count: Int = 0,
+}
+
+internal fn Floods.new(grid: Grid) -> Floods { Floods { last_at: List.filled(grid.cells.size, 0) } }
+
+// Returns the cells that are joined to `start`, in reading order. It returns none if they're more
+// than `limit`, if one of them is filled in `spared`, or if an earlier flood has been among them.
+internal fn Floods.small_group(
+  edit self,
+  grid: Grid,
+  start: Int,
+  limit: Int,
+  spared: Grid,
+) -> List<Int>? {
+  if @last_at[start] > 0 { return none }
+  @count += 1
+  @last_at[start] = @count
+
+  var group: List<Int> = [start], done = 0
+  while done < group.size {
+    at = group[done]
+    if group.size > limit or spared.cells[at] { return none }
+    for next in neighbors(at, grid.stride()) {
+      if not grid.cells[next] or @last_at[next] == @count { continue }
+
+      // The flood that was here didn't reach all of the group, so it gave up on it.
+      if @last_at[next] > 0 { return none }
+      @last_at[next] = @count
+      group.push(next)
+    }
+
+    done += 1
+  }
+
+  group.sort()
+  group
+}
