@@ -31,6 +31,15 @@ PinOutsideShape is Shown {
   fn text(self) -> Text { "the pin at ({@pin.x}, {@pin.y}) isn't on a filled cell" }
 }
 
+// A mark says that an empty cell has to stay empty, so it can't be filled or outside the grid.
+pub data MisplacedMark { mark: Cell }
+
+MisplacedMark is Shown {
+  fn text(self) -> Text {
+    "the mark at ({@mark.x}, {@mark.y}) isn't on an empty cell of the grid"
+  }
+}
+
 // How long a dead end has to be, as a multiple of the shape's width at the junction that it leaves.
 pub type WhiskerRatio = F64 where it >= 0.0
 
@@ -84,11 +93,25 @@ pub fn thin(shape: Grid, pins: [Cell] = []) -> Grid fails PinOutsideShape {
 // A number of cells. 0 turns its step of cleaning off.
 pub type CleaningLimit = Int where it >= 0
 
-// Cleans a scan, for `find` or `thin`. It drops specks, which are pieces with no pin and at most
-// `speck_limit` cells. Each pin has to be filled in the result.
-pub fn clean(scan: Grid, speck_limit: CleaningLimit = 0, pins: [Cell] = []) -> Cleaned
-    fails PinOutsideShape {
-  cleaned = cleaning.clean(scan, speck_limit, scan.with_just(pins))
+// Cleans a scan, for `find` or `thin`, and reports what it changed. In this order, it:
+// 1. drops specks, which are pieces with no pin and at most `speck_limit` cells
+// 2. bridges gaps between pieces that have at most `gap_limit` columns and rows between them
+//
+// Marks are empty cells that have to stay empty. Each pin has to be filled in the result.
+pub fn clean(
+  scan: Grid,
+  speck_limit: CleaningLimit = 0,
+  gap_limit: CleaningLimit = 0,
+  pins: [Cell] = [],
+  marks: [Cell] = [],
+) -> Cleaned fails MisplacedMark | PinOutsideShape {
+  if marks.first_where(mark => not scan.contains(mark) or scan.is_filled(mark.x, mark.y))
+      is some(mark) {
+    fail MisplacedMark { mark }
+  }
+
+  cleaned =
+    cleaning.clean(scan, speck_limit, gap_limit, scan.with_just(pins), scan.with_just(marks))
   if pins.first_where(pin => not cleaned.grid.is_filled(pin.x, pin.y)) is some(pin) {
     fail PinOutsideShape { pin }
   }

@@ -1,21 +1,36 @@
-// Cleans a scan of its specks.
+// Cleans a scan of its specks and gaps.
 
 import ./floods { Floods }
+import ./gaps { Bridger }
 import ./grid { Cell, Grid }
 
 pub data Cleaned { grid: Grid, report: CleaningReport }
 
 // What cleaning changed. Cells are in reading order, and specks are ordered by their first cells.
-pub data CleaningReport { specks: List<List<Cell>> = [] }
+pub data CleaningReport { specks: List<List<Cell>> = [], bridges: List<Cell> = [] }
 
-internal fn clean(scan: Grid, speck_limit: Int, pins: Grid) -> Cleaned {
+internal fn clean(
+  scan: Grid,
+  speck_limit: Int,
+  gap_limit: Int,
+  pins: Grid,
+  marks: Grid,
+) -> Cleaned {
   specks = find_specks(scan, speck_limit, pins)
   var grid = scan
   for speck in specks {
     for at in speck { grid.clear(at) }
   }
 
-  Cleaned { grid, report: CleaningReport { specks: specks.map(speck => cells_at(scan, speck)) } }
+  var bridger = Bridger.new(gap_limit, marks)
+  fresh = grid.filled_positions()
+  bridges = bridger.bridge(edit grid, fresh)
+  report = CleaningReport {
+    specks: specks.map(speck => cells_at(scan, speck)),
+    bridges: cells_at(scan, bridges.sorted()),
+  }
+
+  Cleaned { grid, report }
 }
 
 fn find_specks(scan: Grid, limit: Int, pins: Grid) -> List<List<Int>> {

@@ -4,7 +4,13 @@ import ./centerline { Cell, Cleaned, CleaningReport, Grid }
 import ./model
 
 // What `clean` is called with.
-pub data Job { scan: Grid, speck_limit: Int = 0, pins: List<Cell> = [] }
+pub data Job {
+  scan: Grid,
+  speck_limit: Int = 0,
+  gap_limit: Int = 0,
+  pins: List<Cell> = [],
+  marks: List<Cell> = [],
+}
 
 pub fn clean(job: Job) -> Cleaned {
   var grid = job.scan
@@ -13,7 +19,54 @@ pub fn clean(job: Job) -> Cleaned {
   })
 
   set_all(edit grid, specks.flat_map(speck => speck), false)
-  Cleaned { grid, report: CleaningReport { specks: by_first_cells(specks) } }
+  bridges = bridge_gaps(edit grid, job)
+  report = CleaningReport { specks: by_first_cells(specks), bridges: in_reading_order(bridges) }
+  Cleaned { grid, report }
+}
+
+fn bridge_gaps(edit grid: Grid, job: Job) -> List<Cell> {
+  var bridges = List<Cell>()
+  loop {
+    gaps = gap_cells(grid, job)
+    if gaps.is_empty() { return bridges }
+    set_all(edit grid, gaps, true)
+    bridges.extend(gaps)
+  }
+}
+
+fn gap_cells(grid: Grid, job: Job) -> List<Cell> {
+  pieces = model.pieces(grid)
+  var gaps = Set<Cell>()
+  for i, piece in pieces {
+    for b in pieces[..i].flat_map(other => other) {
+      for a in piece {
+        if max((a.x - b.x).abs(), (a.y - b.y).abs()) - 1 > job.gap_limit { continue }
+        line = cells_between(a, b)
+        if line.all(cell => not grid.is_filled(cell.x, cell.y) and not job.marks.has(cell)) {
+          gaps.extend(line)
+        }
+      }
+    }
+  }
+
+  gaps.keys()
+}
+
+// A line passes through the inside of a cell if the cell has a corner on each side of it.
+pub fn cells_between(a: Cell, b: Cell) -> List<Cell> {
+  var cells = List<Cell>()
+  for y in min(a.y, b.y)..=max(a.y, b.y) {
+    for x in min(a.x, b.x)..=max(a.x, b.x) {
+      // Corners are in half cells, from a's center.
+      sides = [(-1, -1), (-1, 1), (1, -1), (1, 1)].map(((right, below)) => {
+        ((2 * (x - a.x) + right) * (b.y - a.y) - (2 * (y - a.y) + below) * (b.x - a.x)).sign()
+      })
+
+      if sides.has(-1) and sides.has(1) { cells.push(Cell { x, y }) }
+    }
+  }
+
+  cells.filter(cell => cell != a and cell != b)
 }
 
 fn set_all(edit grid: Grid, cells: [Cell], is_filled: Bool) {

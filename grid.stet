@@ -110,6 +110,27 @@ internal fn Grid.with_just(self, cells: [Cell]) -> Grid {
   chosen
 }
 
+// Fills a position in `cells`, which can't be in the frame.
+internal fn Grid.fill(edit self, index: Int) {
+  require @is_within_frame(index)
+
+  @cells[index] = true
+}
+
+internal fn Grid.is_within_frame(self, index: Int) -> Bool {
+  @stride() <= index < @cells.size - @stride() and 1 <= index % @stride() <= @width
+}
+
+// The positions in `cells` of those that are filled.
+internal fn Grid.filled_positions(self) -> List<Int> {
+  var positions = List<Int>()
+  for at, is_filled in @cells {
+    if is_filled { positions.push(at) }
+  }
+
+  positions
+}
+
 internal fn Grid.clear(edit self, index: Int) { @cells[index] = false }
 
 // The distance in `cells` from a cell to the one below it.

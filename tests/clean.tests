@@ -1,4 +1,6 @@
-import centerline { Cell, Cleaned, CleaningLimit, CleaningReport, Grid, PinOutsideShape, clean }
+import centerline {
+  Cell, Cleaned, CleaningLimit, CleaningReport, Grid, MisplacedMark, PinOutsideShape, clean,
+}
 
 fn cells(places: [(Int, Int)]) -> List<Cell> { places.map(((x, y)) => Cell { x, y }) }
 
@@ -43,4 +45,51 @@ test "the first pin that isn't filled in the cleaned grid fails the call" {
   pin = each(Cell { x: 1, y: 1 }, Cell { x: -1, y: 0 }, Cell { x: 0, y: Int.max_value() })
   pins = [Cell { x: 0, y: 0 }, pin, Cell { x: 7, y: 0 }]
   expect clean(the_scan(), pins: pins) fails PinOutsideShape { pin }
+}
+
+test "the first mark that's filled or outside the grid fails the call, before any pin does" {
+  mark = each(Cell { x: 0, y: 0 }, Cell { x: 10, y: 0 }, Cell { x: 0, y: Int.min_value() })
+  pins = if each(false, true) { cells([(1, 1)]) } else { [] }
+  marks = [Cell { x: 7, y: 0 }, mark, Cell { x: 1, y: 0 }]
+  expect clean(the_scan(), pins: pins, marks: marks) fails MisplacedMark { mark }
+}
+
+test "a mark on a speck fails the call, though the speck would go" {
+  mark = Cell { x: 9, y: 0 }
+  expect clean(the_scan(), speck_limit: 1, marks: [mark]) fails MisplacedMark { mark }
+}
+
+expect "{MisplacedMark { mark: Cell { x: 1, y: 2 } }}"
+  == "the mark at (1, 2) isn't on an empty cell of the grid"
+
+fn broken_bar() -> Grid { picture("####..####/####..####/####..####") }
+
+fn bridged(rows: Str, bridges: [(Int, Int)]) -> Cleaned {
+  Cleaned { grid: picture(rows), report: CleaningReport { bridges: cells(bridges) } }
+}
+
+test "a gap is bridged if it's no wider than the limit" {
+  expect clean(broken_bar(), gap_limit: 1) == unchanged(broken_bar())
+  expect clean(broken_bar(), gap_limit: each(2, Int.max_value()))
+    == bridged("##########/##########/##########", [(4, 0), (5, 0), (4, 1), (5, 1), (4, 2), (5, 2)])
+}
+
+test "a bridge has the cells that its line passes through, and not those whose corners it touches" {
+  expect clean(picture("##.../...##"), gap_limit: 1) == bridged("###../..###", [(2, 0), (2, 1)])
+  expect clean(picture("#../.../..#"), gap_limit: 1) == bridged("#../.#./..#", [(1, 1)])
+}
+
+test "a bridge can bring another piece near enough" {
+  expect clean(picture("#.../...#/..../.#.."), gap_limit: 1)
+    == bridged("#.../.#.#/..#./.#..", [(1, 1), (2, 2)])
+}
+
+test "a pin may be in a gap" {
+  expect clean(picture("#.#"), gap_limit: 1, pins: cells([(1, 0)])) == bridged("###", [(1, 0)])
+}
+
+test "a speck goes before it can be bridged, and a bridge may fill it again" {
+  cleaned = clean(picture("##.#.##"), speck_limit: 1, gap_limit: 3)
+  expect cleaned.report
+    == CleaningReport { specks: [cells([(3, 0)])], bridges: cells([(2, 0), (3, 0), (4, 0)]) }
 }

@@ -1,0 +1,91 @@
+// Bridges gaps: straight lines of empty cells between two pieces that are near each other.
+
+import ./grid { Cell, Grid }
+import ./neighborhood { neighbors }
+import ./pieces { Pieces }
+
+internal type Bridger {
+  limit: Int,
+  marks: read Grid,
+  pieces: Pieces,
+
+  // Which cells have been found to be in a gap, so that none is listed twice.
+  is_found: List<Bool>,
+}
+
+internal fn Bridger.new(limit: Int, marks: Grid) -> Bridger {
+  Bridger {
+    limit,
+    marks,
+    pieces: Pieces.new(marks),
+    is_found: List.filled(marks.cells.size, false),
+  }
+}
+
+// Fills all gaps at once, until there are none, and returns the cells that it filled. `fresh` has
+// the grid's filled cells that this bridger hasn't seen yet.
+//
+// A gap between two older cells would have been filled already. So each round only looks from the
+// cells that are new, and a long chain of rounds costs no more than one round of as many cells.
+internal fn Bridger.bridge(edit self, edit grid: Grid, fresh: [Int]) -> List<Int> {
+  var bridges = List<Int>()
+  if @limit == 0 { return bridges }
+
+  var round = @gaps_from(grid, fresh)
+  while not round.is_empty() {
+    for at in round { grid.fill(at) }
+    bridges.extend(round)
+    round = @gaps_from(grid, round)
+  }
+
+  bridges
+}
+
+// Returns the cells of each gap that has a fresh cell at one end.
+fn Bridger.gaps_from(edit self, grid: Grid, fresh: [Int]) -> List<Int> {
+  for at in fresh { @pieces.add(grid, at) }
+
+  // The limit counts the rows or columns between two cells, and may be far larger than the grid.
+  reach = min(@limit, max(grid.width, grid.height)) + 1
+  var found = List<Int>(), gap = List<Int>()
+  for at in fresh {
+    if neighbors(at, grid.stride()).all(next => grid.cells[next]) { continue }
+    (from, piece) = (grid.cell_at(at), @pieces.piece_of(at))
+    for y in max(from.y - reach, 0)..min(from.y + reach + 1, grid.height) {
+      for x in max(from.x - reach, 0)..min(from.x + reach + 1, grid.width) {
+        if not @pieces.is_in_another(grid.index_of(x, y), piece) { continue }
+        list_gap(edit gap, grid, @marks, from, Cell { x, y })
+        for between in gap {
+          if not replace(edit @is_found[between], true) { found.push(between) }
+        }
+      }
+    }
+  }
+
+  found
+}
+
+// Sets `gap` to the other cells that the line between two cells' centers passes through, or to none
+// at all if one of them is filled or marked.
+fn list_gap(edit gap: List<Int>, grid: Grid, marks: Grid, from: Cell, to: Cell) {
+  gap.clear()
+  (columns, rows) = ((to.x - from.x).abs(), (to.y - from.y).abs())
+  (across, down) = ((to.x - from.x).sign(), (to.y - from.y).sign())
+  var columns_crossed = 0, rows_crossed = 0
+  loop {
+    // How far along the line it next enters a column, and a row, in units of 1 / (2 * columns *
+    // rows) of its length. If they're equal, it goes through a corner.
+    (next_column, next_row) = ((2 * columns_crossed + 1) * rows, (2 * rows_crossed + 1) * columns)
+    columns_crossed += Int(next_column <= next_row)
+    rows_crossed += Int(next_row <= next_column)
+    if columns_crossed >= columns and rows_crossed >= rows { return }
+
+    at = grid.index_of(from.x + across * columns_crossed, from.y + down * rows_crossed)
+    if grid.cells[at] or marks.cells[at] {
+      gap.clear()
+      return
+    }
+
+    gap.push(at)
+  }
+}
