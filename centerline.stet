@@ -96,12 +96,15 @@ pub type CleaningLimit = Int where it >= 0
 // Cleans a scan, for `find` or `thin`, and reports what it changed. In this order, it:
 // 1. drops specks, which are pieces with no pin and at most `speck_limit` cells
 // 2. bridges gaps between pieces that have at most `gap_limit` columns and rows between them
+// 3. fills pinholes, which are holes with no mark, no piece inside and at most `pinhole_limit`
+//    cells
 //
 // Marks are empty cells that have to stay empty. Each pin has to be filled in the result.
 pub fn clean(
   scan: Grid,
   speck_limit: CleaningLimit = 0,
   gap_limit: CleaningLimit = 0,
+  pinhole_limit: CleaningLimit = 0,
   pins: [Cell] = [],
   marks: [Cell] = [],
 ) -> Cleaned fails MisplacedMark | PinOutsideShape {
@@ -110,8 +113,14 @@ pub fn clean(
     fail MisplacedMark { mark }
   }
 
-  cleaned =
-    cleaning.clean(scan, speck_limit, gap_limit, scan.with_just(pins), scan.with_just(marks))
+  cleaned = cleaning.clean(
+    scan,
+    speck_limit,
+    gap_limit,
+    pinhole_limit,
+    scan.with_just(pins),
+    scan.with_just(marks),
+  )
   if pins.first_where(pin => not cleaned.grid.is_filled(pin.x, pin.y)) is some(pin) {
     fail PinOutsideShape { pin }
   }

@@ -1,18 +1,25 @@
-// Cleans a scan of its specks and gaps.
+// Cleans a scan of its specks, gaps and pinholes.
 
 import ./floods { Floods }
 import ./gaps { Bridger }
 import ./grid { Cell, Grid }
+import ./pinholes
 
 pub data Cleaned { grid: Grid, report: CleaningReport }
 
-// What cleaning changed. Cells are in reading order, and specks are ordered by their first cells.
-pub data CleaningReport { specks: List<List<Cell>> = [], bridges: List<Cell> = [] }
+// What cleaning changed. Cells are in reading order, and specks and pinholes are ordered by their
+// first cells. A speck's cell that was filled again is listed in both places.
+pub data CleaningReport {
+  specks: List<List<Cell>> = [],
+  bridges: List<Cell> = [],
+  pinholes: List<List<Cell>> = [],
+}
 
 internal fn clean(
   scan: Grid,
   speck_limit: Int,
   gap_limit: Int,
+  pinhole_limit: Int,
   pins: Grid,
   marks: Grid,
 ) -> Cleaned {
@@ -25,9 +32,12 @@ internal fn clean(
   var bridger = Bridger.new(gap_limit, marks)
   fresh = grid.filled_positions()
   bridges = bridger.bridge(edit grid, fresh)
+  var filled_holes = pinholes.fill(edit grid, fresh + bridges, pinhole_limit, marks)
+  filled_holes.sort_by_int(hole => hole[0])
   report = CleaningReport {
     specks: specks.map(speck => cells_at(scan, speck)),
     bridges: cells_at(scan, bridges.sorted()),
+    pinholes: filled_holes.map(hole => cells_at(scan, hole)),
   }
 
   Cleaned { grid, report }

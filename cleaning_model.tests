@@ -8,6 +8,7 @@ pub data Job {
   scan: Grid,
   speck_limit: Int = 0,
   gap_limit: Int = 0,
+  pinhole_limit: Int = 0,
   pins: List<Cell> = [],
   marks: List<Cell> = [],
 }
@@ -20,7 +21,19 @@ pub fn clean(job: Job) -> Cleaned {
 
   set_all(edit grid, specks.flat_map(speck => speck), false)
   bridges = bridge_gaps(edit grid, job)
-  report = CleaningReport { specks: by_first_cells(specks), bridges: in_reading_order(bridges) }
+  pinholes = model.holes(grid).filter(hole => {
+    hole.size <= job.pinhole_limit
+      and not hole.any(cell => job.marks.has(cell))
+      and not has_piece_inside(grid, hole)
+  })
+
+  set_all(edit grid, pinholes.flat_map(hole => hole), true)
+  report = CleaningReport {
+    specks: by_first_cells(specks),
+    bridges: in_reading_order(bridges),
+    pinholes: by_first_cells(pinholes),
+  }
+
   Cleaned { grid, report }
 }
 
@@ -67,6 +80,12 @@ pub fn cells_between(a: Cell, b: Cell) -> List<Cell> {
   }
 
   cells.filter(cell => cell != a and cell != b)
+}
+
+// A hole touches the piece that's around it, and any others that it touches are inside it.
+fn has_piece_inside(grid: Grid, hole: [Cell]) -> Bool {
+  touched = Set.of(hole.flat_map(model.around))
+  model.pieces(grid).count(piece => piece.any(cell => touched.has(cell))) > 1
 }
 
 fn set_all(edit grid: Grid, cells: [Cell], is_filled: Bool) {

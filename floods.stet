@@ -1,4 +1,4 @@
-// Finds the small pieces of a grid, without going through all of a large one each time.
+// Finds the small pieces and holes of a grid, without going through all of a large one each time.
 
 import ./grid { Grid }
 import ./neighborhood { neighbors }
@@ -12,8 +12,9 @@ internal type Floods {
 
 internal fn Floods.new(grid: Grid) -> Floods { Floods { last_at: List.filled(grid.cells.size, 0) } }
 
-// Returns the cells that are joined to `start`, in reading order. It returns none if they're more
-// than `limit`, if one of them is filled in `spared`, or if an earlier flood has been among them.
+// Returns the cells of the piece or the hole that `start` is in, in reading order. It returns none
+// for the outside, if they're more than `limit`, if one of them is filled in `spared`, or if an
+// earlier flood has been among them.
 internal fn Floods.small_group(
   edit self,
   grid: Grid,
@@ -25,12 +26,15 @@ internal fn Floods.small_group(
   @count += 1
   @last_at[start] = @count
 
+  is_piece = grid.cells[start]
   var group: List<Int> = [start], done = 0
   while done < group.size {
     at = group[done]
-    if group.size > limit or spared.cells[at] { return none }
-    for next in neighbors(at, grid.stride()) {
-      if not grid.cells[next] or @last_at[next] == @count { continue }
+    if group.size > limit or spared.cells[at] or not grid.is_within_frame(at) { return none }
+    for direction, next in neighbors(at, grid.stride()) {
+      // Empty cells aren't joined at corners.
+      if not is_piece and direction is 0 | 2 | 5 | 7 { continue }
+      if grid.cells[next] != is_piece or @last_at[next] == @count { continue }
 
       // The flood that was here didn't reach all of the group, so it gave up on it.
       if @last_at[next] > 0 { return none }

@@ -34,6 +34,11 @@ pub fn pieces(grid: Grid) -> List<List<Cell>> {
   groups_of(cells_where(grid, true), joins_corners: true)
 }
 
+// The outside is the first group of empty cells, since it has the first one.
+pub fn holes(grid: Grid) -> List<List<Cell>> {
+  groups_of(cells_where(grid, false), joins_corners: false)[1..]
+}
+
 // Groups cells by flood fill.
 fn groups_of(cells: [Cell], joins_corners: Bool) -> List<List<Cell>> {
   var unseen = Set.of(cells), groups = List<List<Cell>>()

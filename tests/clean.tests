@@ -1,6 +1,7 @@
 import centerline {
-  Cell, Cleaned, CleaningLimit, CleaningReport, Grid, MisplacedMark, PinOutsideShape, clean,
+  Cell, Cleaned, CleaningLimit, CleaningReport, Grid, MisplacedMark, PinOutsideShape, clean, find,
 }
+import ../model { Topology }
 
 fn cells(places: [(Int, Int)]) -> List<Cell> { places.map(((x, y)) => Cell { x, y }) }
 
@@ -92,4 +93,61 @@ test "a speck goes before it can be bridged, and a bridge may fill it again" {
   cleaned = clean(picture("##.#.##"), speck_limit: 1, gap_limit: 3)
   expect cleaned.report
     == CleaningReport { specks: [cells([(3, 0)])], bridges: cells([(2, 0), (3, 0), (4, 0)]) }
+}
+
+test "a hole is a pinhole if it has no more cells than the limit" {
+  expect clean(the_scan(), speck_limit: 1, pinhole_limit: 1) == Cleaned {
+    grid: picture("#######.../#######.../#######.../#######.#./.........#"),
+    report: CleaningReport {
+      specks: [cells([(9, 0)])],
+      pinholes: [cells([(1, 1)]), cells([(5, 1)]), cells([(4, 2)])],
+    },
+  }
+}
+
+test "a mark keeps its hole, and a pin may be in a pinhole" {
+  pins = cells([(9, 0), (1, 1)])
+  cleaned = clean(the_scan(), speck_limit: 2, pinhole_limit: 1, pins: pins, marks: cells([(5, 1)]))
+  expect cleaned == Cleaned {
+    grid: picture("#######..#/#####.#.../#######.../#######.../.........."),
+    report: CleaningReport {
+      specks: [cells([(8, 3), (9, 4)])],
+      pinholes: [cells([(1, 1)]), cells([(4, 2)])],
+    },
+  }
+
+  expect model.topology(find(cleaned.grid, pins).grid) == Topology { pieces: 2, holes: 1 }
+}
+
+test "a hole that has a piece inside stays, unless that's a speck" {
+  frame = Grid.filled_by(7, 7, (x, y) => x is 0 | 6 or y is 0 | 6)
+  var scan = copy frame
+  scan.set(3, 3, true)
+  expect clean(scan, pinhole_limit: 25) == unchanged(scan)
+
+  specks: List<List<Cell>> = [cells([(3, 3)])]
+  expect clean(scan, speck_limit: 1, pinhole_limit: 24)
+    == Cleaned { grid: frame, report: CleaningReport { specks } }
+
+  inside = List.filled_by(25, i => Cell { x: 1 + i % 5, y: 1 + i / 5 })
+  expect clean(scan, speck_limit: 1, pinhole_limit: 25) == Cleaned {
+    grid: Grid.filled_by(7, 7, (_, _) => true),
+    report: CleaningReport { specks, pinholes: [inside] },
+  }
+}
+
+test "a mark in a gap stays as a hole" {
+  expect clean(broken_bar(), gap_limit: 2, pinhole_limit: 1, marks: cells([(4, 1)]))
+    == bridged("##########/####.#####/##########", [(4, 0), (5, 0), (5, 1), (4, 2), (5, 2)])
+}
+
+test "a C stays open" {
+  letter = picture("##.##/#...#/#####")
+  expect clean(letter, gap_limit: 3, pinhole_limit: 9) == unchanged(letter)
+}
+
+test "a hole that bridging made can be a pinhole" {
+  cleaned = clean(picture("##.##/#...#/##.##"), gap_limit: 1, pinhole_limit: 1)
+  expect cleaned.report.bridges == cells([(2, 0), (2, 1), (2, 2)])
+  expect cleaned.report.pinholes == [cells([(1, 1)]), cells([(3, 1)])]
 }

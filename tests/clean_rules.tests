@@ -7,7 +7,11 @@ import ../model
 import ../samples
 
 fn clean(job: Job) -> Cleaned {
-  centerline.clean(job.scan, job.speck_limit, job.gap_limit, job.pins, job.marks)
+  centerline.clean(job.scan, job.speck_limit, job.gap_limit, job.pinhole_limit, job.pins, job.marks)
+}
+
+fn is_speck(cleaned: Cleaned, piece: [Cell]) -> Bool {
+  cleaned.report.specks.any(speck => Set.of(speck) == Set.of(piece))
 }
 
 fn expect_rules_hold(job: Job) {
@@ -17,13 +21,22 @@ fn expect_rules_hold(job: Job) {
   // A piece is either dropped, or is all in one piece of the result.
   pieces = model.pieces(cleaned.grid).map(piece => Set.of(piece))
   for piece in model.pieces(job.scan) {
-    is_dropped = cleaned.report.specks.any(speck => Set.of(speck) == Set.of(piece))
-    expect is_dropped or pieces.any(whole => whole.has_all(Set.of(piece)))
+    expect is_speck(cleaned, piece) or pieces.any(whole => whole.has_all(Set.of(piece)))
   }
 
   // A speck may be filled again, but only where the report says so.
+  refilled = cleaned.report.bridges + cleaned.report.pinholes.flat_map(hole => hole)
   for cell in cleaned.report.specks.flat_map(speck => speck) {
-    expect cleaned.grid.is_filled(cell.x, cell.y) == cleaned.report.bridges.has(cell)
+    expect cleaned.grid.is_filled(cell.x, cell.y) == refilled.has(cell)
+  }
+
+  // Without bridges, no piece is joined to another, and no hole is made.
+  if job.gap_limit == 0 {
+    kept = model.pieces(job.scan).filter(piece => not is_speck(cleaned, piece))
+    expect pieces.all(whole => kept.count(piece => whole.has(piece[0])) == 1)
+    old_holes = Set.of(model.holes(job.scan).flat_map(hole => hole))
+    expect model.holes(cleaned.grid).all(hole => hole.any(cell => old_holes.has(cell)))
+    expect model.holes(cleaned.grid).size <= model.holes(job.scan).size
   }
 
   expect job.pins.all(pin => cleaned.grid.is_filled(pin.x, pin.y))
@@ -45,12 +58,38 @@ fn dirty_job(seed: u64) -> Job {
     scan,
     speck_limit: limits[rng.below(limits.size)],
     gap_limit: limits[rng.below(limits.size)],
+    pinhole_limit: limits[rng.below(limits.size)],
     pins: samples.pins_in(scan, seed),
     marks: marks.filter(_ => rng.below(100) < mark_percent),
   }
 }
 
 test "cleaning keeps its rules on any scan" (seed: u64) { expect_rules_hold(dirty_job(seed)) }
+
+test "cleaning keeps its rules on a scan that has pieces in holes" (seed: u64) {
+  var job = dirty_job(seed)
+  (width, height) = (job.scan.width, job.scan.height)
+  job.scan = Grid.filled_by(width, height, (x, y) => {
+    depth = min(min(x, width - 1 - x), min(y, height - 1 - y))
+    depth == 0 or (depth > 1 and job.scan.is_filled(x, y))
+  })
+
+  job.pins = samples.pins_in(job.scan, seed)
+  job.marks.retain(mark => not job.scan.is_filled(mark.x, mark.y))
+  expect_rules_hold(job)
+}
+
+test "cleaning keeps its rules on every grid of 4 by 3" {
+  (speck_limit, gap_limit) = (each(0, 1), each(0, 1))
+  for bits in 0..1 << 12 {
+    expect_rules_hold(Job {
+      scan: samples.numbered(4, 3, bits),
+      speck_limit,
+      gap_limit,
+      pinhole_limit: 2,
+    })
+  }
+}
 
 test "two lone cells are bridged by the line between them, at any slant" {
   (a, b) = (Cell { x: 8, y: 0 }, Cell { x: each(0..=16), y: each(0..=8) })

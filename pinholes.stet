@@ -1,0 +1,37 @@
+// Fills pinholes: small holes that have no mark, and no piece inside them.
+
+import ./floods { Floods }
+import ./grid { Grid }
+import ./neighborhood { neighbors }
+
+// Fills the pinholes that touch any of the cells in `near`, and returns them.
+internal fn fill(edit grid: Grid, near: [Int], limit: Int, marks: Grid) -> List<List<Int>> {
+  var floods = Floods.new(grid), pinholes = List<List<Int>>()
+  if limit == 0 { return pinholes }
+
+  for at in near {
+    for next in neighbors(at, grid.stride()) {
+      if grid.cells[next] { continue }
+      hole = floods.small_group(grid, next, limit, marks) else continue
+      if surrounds_a_piece(grid, hole) { continue }
+      for inside in hole { grid.fill(inside) }
+      pinholes.push(hole)
+    }
+  }
+
+  pinholes
+}
+
+// By Euler's formula, a hole's cells, less its pairs that share a side, plus its squares of four,
+// come to 1 less the number of pieces that it surrounds.
+fn surrounds_a_piece(grid: Grid, hole: [Int]) -> Bool {
+  var pairs = 0, squares = 0
+  for at in hole {
+    below = at + grid.stride()
+    (goes_right, goes_down) = (not grid.cells[at + 1], not grid.cells[below])
+    pairs += Int(goes_right) + Int(goes_down)
+    squares += Int(goes_right and goes_down and not grid.cells[below + 1])
+  }
+
+  hole.size - pairs + squares < 1
+}
