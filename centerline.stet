@@ -99,7 +99,8 @@ pub type CleaningLimit = Int where it >= 0
 // 3. fills pinholes, which are holes with no mark, no piece inside and at most `pinhole_limit`
 //    cells
 //
-// Marks are empty cells that have to stay empty. Each pin has to be filled in the result.
+// If that leaves a new gap, the last two steps repeat. Marks are empty cells that have to stay
+// empty. Each pin has to be filled in the result.
 pub fn clean(
   scan: Grid,
   speck_limit: CleaningLimit = 0,

@@ -23,16 +23,26 @@ internal fn clean(
   pins: Grid,
   marks: Grid,
 ) -> Cleaned {
-  specks = find_specks(scan, speck_limit, pins)
+  var floods = Floods.new(scan)
+  specks = find_specks(scan, speck_limit, pins, edit floods)
   var grid = scan
   for speck in specks {
     for at in speck { grid.clear(at) }
   }
 
-  var bridger = Bridger.new(gap_limit, marks)
-  fresh = grid.filled_positions()
-  bridges = bridger.bridge(edit grid, fresh)
-  var filled_holes = pinholes.fill(edit grid, fresh + bridges, pinhole_limit, marks)
+  // Where marks block every other line between two pieces, a filled pinhole can be one end of a new
+  // gap. A second cleaning would bridge that, so this one goes on until it finds nothing more.
+  var bridger = Bridger.new(gap_limit, marks), fresh = grid.filled_positions()
+  var bridges = List<Int>(), filled_holes = List<List<Int>>()
+  while not fresh.is_empty() {
+    new_bridges = bridger.bridge(edit grid, fresh)
+    fresh.extend(new_bridges)
+    new_holes = pinholes.fill(edit grid, fresh, pinhole_limit, marks, edit floods)
+    fresh = new_holes.flat_map(hole => hole)
+    bridges.append(new_bridges)
+    filled_holes.append(new_holes)
+  }
+
   filled_holes.sort_by_int(hole => hole[0])
   report = CleaningReport {
     specks: specks.map(speck => cells_at(scan, speck)),
@@ -43,8 +53,8 @@ internal fn clean(
   Cleaned { grid, report }
 }
 
-fn find_specks(scan: Grid, limit: Int, pins: Grid) -> List<List<Int>> {
-  var floods = Floods.new(scan), specks = List<List<Int>>()
+fn find_specks(scan: Grid, limit: Int, pins: Grid, edit floods: Floods) -> List<List<Int>> {
+  var specks = List<List<Int>>()
   for at, is_filled in scan.cells {
     if is_filled and floods.small_group(scan, at, limit, pins) is some(speck) { specks.push(speck) }
   }

@@ -20,14 +20,13 @@ pub fn clean(job: Job) -> Cleaned {
   })
 
   set_all(edit grid, specks.flat_map(speck => speck), false)
-  bridges = bridge_gaps(edit grid, job)
-  pinholes = model.holes(grid).filter(hole => {
-    hole.size <= job.pinhole_limit
-      and not hole.any(cell => job.marks.has(cell))
-      and not has_piece_inside(grid, hole)
-  })
+  var bridges = List<Cell>(), pinholes = List<List<Cell>>()
+  loop {
+    bridges.extend(bridge_gaps(edit grid, job))
+    pinholes.extend(fill_pinholes(edit grid, job))
+    if gap_cells(grid, job).is_empty() { break }
+  }
 
-  set_all(edit grid, pinholes.flat_map(hole => hole), true)
   report = CleaningReport {
     specks: by_first_cells(specks),
     bridges: in_reading_order(bridges),
@@ -80,6 +79,17 @@ pub fn cells_between(a: Cell, b: Cell) -> List<Cell> {
   }
 
   cells.filter(cell => cell != a and cell != b)
+}
+
+fn fill_pinholes(edit grid: Grid, job: Job) -> List<List<Cell>> {
+  pinholes = model.holes(grid).filter(hole => {
+    hole.size <= job.pinhole_limit
+      and not hole.any(cell => job.marks.has(cell))
+      and not has_piece_inside(grid, hole)
+  })
+
+  set_all(edit grid, pinholes.flat_map(hole => hole), true)
+  pinholes
 }
 
 // A hole touches the piece that's around it, and any others that it touches are inside it.

@@ -8,9 +8,15 @@ internal type Floods {
   // For each of a grid's cells, the last flood that reached it, or 0.
   last_at: List<Int>,
   count: Int = 0,
+
+  // So many floods were of the grid as it used to be, and no longer count.
+  forgotten: Int = 0,
 }
 
 internal fn Floods.new(grid: Grid) -> Floods { Floods { last_at: List.filled(grid.cells.size, 0) } }
+
+// Call this when the grid's groups have changed.
+internal fn Floods.forget(edit self) { @forgotten = @count }
 
 // Returns the cells of the piece or the hole that `start` is in, in reading order. It returns none
 // for the outside, if they're more than `limit`, if one of them is filled in `spared`, or if an
@@ -22,7 +28,7 @@ internal fn Floods.small_group(
   limit: Int,
   spared: Grid,
 ) -> List<Int>? {
-  if @last_at[start] > 0 { return none }
+  if @last_at[start] > @forgotten { return none }
   @count += 1
   @last_at[start] = @count
 
@@ -37,7 +43,7 @@ internal fn Floods.small_group(
       if grid.cells[next] != is_piece or @last_at[next] == @count { continue }
 
       // The flood that was here didn't reach all of the group, so it gave up on it.
-      if @last_at[next] > 0 { return none }
+      if @last_at[next] > @forgotten { return none }
       @last_at[next] = @count
       group.push(next)
     }

@@ -5,10 +5,17 @@ import ./grid { Grid }
 import ./neighborhood { neighbors }
 
 // Fills the pinholes that touch any of the cells in `near`, and returns them.
-internal fn fill(edit grid: Grid, near: [Int], limit: Int, marks: Grid) -> List<List<Int>> {
-  var floods = Floods.new(grid), pinholes = List<List<Int>>()
+internal fn fill(
+  edit grid: Grid,
+  near: [Int],
+  limit: Int,
+  marks: Grid,
+  edit floods: Floods,
+) -> List<List<Int>> {
+  var pinholes = List<List<Int>>()
   if limit == 0 { return pinholes }
 
+  floods.forget()
   for at in near {
     for next in neighbors(at, grid.stride()) {
       if grid.cells[next] { continue }

@@ -151,3 +151,14 @@ test "a hole that bridging made can be a pinhole" {
   expect cleaned.report.bridges == cells([(2, 0), (2, 1), (2, 2)])
   expect cleaned.report.pinholes == [cells([(1, 1)]), cells([(3, 1)])]
 }
+
+test "a gap that only a filled pinhole opens is bridged too, so that cleaning again does nothing" {
+  marks = cells([(3, 2), (2, 3)])
+  cleaned = clean(picture(".#../#.#./.#../...#"), gap_limit: 1, pinhole_limit: 1, marks: marks)
+  expect clean(cleaned.grid, gap_limit: 1, pinhole_limit: 1, marks: marks)
+    == unchanged(cleaned.grid)
+  expect cleaned == Cleaned {
+    grid: picture(".#../###./.##./...#"),
+    report: CleaningReport { bridges: cells([(2, 2)]), pinholes: [cells([(1, 1)])] },
+  }
+}

@@ -45,6 +45,11 @@ fn expect_rules_hold(job: Job) {
     == Cleaned { grid: cleaned.grid, report: CleaningReport {} }
 }
 
+fn empty_cells(grid: Grid) -> List<Cell> {
+  model.cells_where(grid, false)
+    .filter(cell => 0 <= cell.x < grid.width and 0 <= cell.y < grid.height)
+}
+
 // Static of any density, with limits that are off, small or as large as can be.
 fn dirty_job(seed: u64) -> Job {
   var rng = random.new(seed)
@@ -52,15 +57,13 @@ fn dirty_job(seed: u64) -> Job {
   scan = Grid.filled_by(width, height, (_, _) => rng.below(100) < percent)
   limits = [0, 0, 1, 1, 2, 3, 5, Int.max_value()]
   mark_percent = [0, 0, 5, 30, 60][rng.below(5)]
-  marks =
-    model.cells_where(scan, false).filter(cell => 0 <= cell.x < width and 0 <= cell.y < height)
   Job {
     scan,
     speck_limit: limits[rng.below(limits.size)],
     gap_limit: limits[rng.below(limits.size)],
     pinhole_limit: limits[rng.below(limits.size)],
     pins: samples.pins_in(scan, seed),
-    marks: marks.filter(_ => rng.below(100) < mark_percent),
+    marks: empty_cells(scan).filter(_ => rng.below(100) < mark_percent),
   }
 }
 
@@ -99,4 +102,36 @@ test "two lone cells are bridged by the line between them, at any slant" {
   expect clean(Job { scan, gap_limit: between }).report.bridges
     == cleaning_model.cells_between(a, b)
   expect clean(Job { scan, gap_limit: between - 1 }).grid == scan
+}
+
+// A diamond, and then a chain of pieces down the diagonal. Each is only in sight of the pinhole
+// before it, and the bridge to it closes a notch in it, which is the next pinhole. All other empty
+// cells are marked.
+fn chain_job(links: Int) -> Job {
+  var filled = Set.of([(1, 0), (0, 1), (2, 1), (1, 2)]), open = Set.of([(1, 1)])
+  for link in 0..links {
+    (x, y) = (1 + 4 * link, 1 + 3 * link)
+    filled.extend([(x + 4, y + 2), (x + 5, y + 3), (x + 4, y + 4)])
+    open.extend([(x + 1, y + 1), (x + 2, y + 2), (x + 3, y + 3), (x + 4, y + 3)])
+  }
+
+  scan = Grid.filled_by(4 * links + 3, 3 * links + 3, (x, y) => filled.has((x, y)))
+  marks = empty_cells(scan).filter(cell => not open.has((cell.x, cell.y)))
+  Job { scan, gap_limit: 3, pinhole_limit: 1, marks }
+}
+
+test "bridges and pinholes go on for as long as each leads to the other" {
+  job = chain_job(5)
+  expect_rules_hold(job)
+  expect model.pieces(clean(job).grid).size == 1 and clean(job).report.pinholes.size == 6
+}
+
+test "cleaning keeps its rules on such a chain with a few cells changed" (seed: u64) {
+  var rng = random.new(seed), job = chain_job(3)
+  for _ in 0..rng.below(4) {
+    job.scan.set(rng.below(job.scan.width), rng.below(job.scan.height), true)
+  }
+
+  job.marks.retain(mark => not job.scan.is_filled(mark.x, mark.y) and rng.below(20) > 0)
+  expect_rules_hold(Job { ..job, gap_limit: 2 + rng.below(4), pinhole_limit: 1 + rng.below(3) })
 }
