@@ -5,6 +5,7 @@ pub module
 part proofs/points
 
 import ./cleaning
+import ./cleaning_rules { are_whole_pieces, is_misplaced, reports_every_change }
 import ./clearance
 import ./graph_rules { draws_its_grid, is_measured, is_on, marks_pins, spot, takes_clearances_from }
 import ./grid
@@ -109,6 +110,30 @@ pub fn clean(
   pins: [Cell] = [],
   marks: [Cell] = [],
 ) -> Cleaned fails MisplacedMark | PinOutsideShape {
+  claim terminates
+  claim match marks.first_where(mark => is_misplaced(mark, scan)) {
+    some(first) => fails MisplacedMark { mark } and mark == first
+    none =>
+      succeeds or (fails PinOutsideShape { pin } and pins.has(pin) and not scan.has(pin.x, pin.y))
+  }
+
+  claim if succeeds { pins.all(pin => result.grid.is_filled(pin.x, pin.y)) }
+  claim if succeeds { marks.all(mark => not result.grid.is_filled(mark.x, mark.y)) }
+  claim if succeeds { reports_every_change(result, scan) }
+  claim if succeeds {
+    every speck in result.report.specks {
+      0 < speck.size <= speck_limit
+        and are_whole_pieces(speck, scan)
+        and not pins.any(pin => speck.has(pin))
+    }
+  }
+
+  claim if succeeds {
+    every hole in result.report.pinholes { 0 < hole.size <= pinhole_limit }
+  }
+
+  claim if succeeds and gap_limit == 0 { result.report.bridges.is_empty() }
+
   if marks.first_where(mark => not scan.contains(mark) or scan.is_filled(mark.x, mark.y))
       is some(mark) {
     fail MisplacedMark { mark }

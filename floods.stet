@@ -1,5 +1,6 @@
 // Finds the small pieces and holes of a grid, without going through all of a large one each time.
 
+import ./cleaning_rules { has_neighbors_of, is_closed, is_small_group }
 import ./grid { Grid }
 import ./neighborhood { neighbors }
 
@@ -12,6 +13,7 @@ internal type Floods {
   // So many floods were of the grid as it used to be, and no longer count.
   forgotten: Int = 0,
 }
+  claim @count >= 0 and every flood in @last_at { flood <= @count }
 
 internal fn Floods.new(grid: Grid) -> Floods { Floods { last_at: List.filled(grid.cells.size, 0) } }
 
@@ -28,6 +30,12 @@ internal fn Floods.small_group(
   limit: Int,
   spared: Grid,
 ) -> List<Int>? {
+  claim if result is some(found) {
+    is_small_group(found, grid, grid.cells[start], limit, spared)
+  }
+
+  claim if result is some(found) and grid.cells[start] { is_closed(found, grid) }
+
   if @last_at[start] > @forgotten { return none }
   @count += 1
   @last_at[start] = @count
@@ -35,9 +43,25 @@ internal fn Floods.small_group(
   is_piece = grid.cells[start]
   var group: List<Int> = [start], done = 0
   while done < group.size {
+    decreases @unreached() + group.size - done
+    invariant every cell, flood in @last_at {
+      flood <= @count and (flood != @count or group.has(cell))
+    }
+
+    invariant done == 0 or done <= limit
+    invariant every cell in group { grid.cells.get(cell) == is_piece }
+    invariant every i in 0..done {
+      grid.is_own(group[i])
+        and spared.cells.get(group[i]) == false
+        and (not is_piece or has_neighbors_of(group, grid, group[i]))
+    }
+
     at = group[done]
     if group.size > limit or spared.cells[at] or not grid.is_within_frame(at) { return none }
+    spec left = @unreached() + group.size
     for direction, next in neighbors(at, grid.stride()) {
+      invariant @unreached() + group.size == left
+
       // Empty cells aren't joined at corners.
       if not is_piece and direction is 0 | 2 | 5 | 7 { continue }
       if grid.cells[next] != is_piece or @last_at[next] == @count { continue }
@@ -54,3 +78,5 @@ internal fn Floods.small_group(
   group.sort()
   group
 }
+
+spec fn Floods.unreached(self) -> Int { @last_at.size - @last_at.count_of(@count) }

@@ -1,5 +1,6 @@
 // Bridges gaps: straight lines of empty cells between two pieces that are near each other.
 
+import ./cleaning_rules { is_free }
 import ./grid { Cell, Grid }
 import ./neighborhood { neighbors }
 import ./pieces { Pieces }
@@ -28,12 +29,19 @@ internal fn Bridger.new(limit: Int, marks: Grid) -> Bridger {
 // A gap between two older cells would have been filled already. So each round only looks from the
 // cells that are new, and a long chain of rounds costs no more than one round of as many cells.
 internal fn Bridger.bridge(edit self, edit grid: Grid, fresh: [Int]) -> List<Int> {
+  claim every at in result { grid.is_own(at) and is_free(old grid, @marks, at) }
+  claim every at, is_filled in grid.cells { is_filled == ((old grid).cells[at] or result.has(at)) }
+  claim grid.area() >= (old grid).area()
+  claim if @limit == 0 { result.is_empty() }
+
   var bridges = List<Int>()
   if @limit == 0 { return bridges }
 
   var round = @gaps_from(grid, fresh)
   while not round.is_empty() {
-    for at in round { grid.fill(at) }
+    decreases grid.cells.size - grid.area()
+
+    grid.set_all(round, true)
     bridges.extend(round)
     round = @gaps_from(grid, round)
   }
@@ -43,6 +51,8 @@ internal fn Bridger.bridge(edit self, edit grid: Grid, fresh: [Int]) -> List<Int
 
 // Returns the cells of each gap that has a fresh cell at one end.
 fn Bridger.gaps_from(edit self, grid: Grid, fresh: [Int]) -> List<Int> {
+  claim every at in result { is_free(grid, @marks, at) }
+
   for at in fresh { @pieces.add(grid, at) }
 
   // The limit counts the rows or columns between two cells, and may be far larger than the grid.
@@ -68,11 +78,16 @@ fn Bridger.gaps_from(edit self, grid: Grid, fresh: [Int]) -> List<Int> {
 // Sets `gap` to the other cells that the line between two cells' centers passes through, or to none
 // at all if one of them is filled or marked.
 fn list_gap(edit gap: List<Int>, grid: Grid, marks: Grid, from: Cell, to: Cell) {
+  claim every at in gap { is_free(grid, marks, at) }
+
   gap.clear()
   (columns, rows) = ((to.x - from.x).abs(), (to.y - from.y).abs())
   (across, down) = ((to.x - from.x).sign(), (to.y - from.y).sign())
   var columns_crossed = 0, rows_crossed = 0
   loop {
+    decreases columns - columns_crossed + rows - rows_crossed
+    invariant 0 <= columns_crossed <= columns and 0 <= rows_crossed <= rows
+
     // How far along the line it next enters a column, and a row, in units of 1 / (2 * columns *
     // rows) of its length. If they're equal, it goes through a corner.
     (next_column, next_row) = ((2 * columns_crossed + 1) * rows, (2 * rows_crossed + 1) * columns)

@@ -102,6 +102,9 @@ internal fn Grid.contains(self, cell: Cell) -> Bool {
 // Returns a grid of this size in which just the given cells are filled, of those that are inside
 // it.
 internal fn Grid.with_just(self, cells: [Cell]) -> Grid {
+  claim result.width == @width and result.height == @height
+  claim every cell in cells { result.has(cell.x, cell.y) == @contains(cell) }
+
   var chosen = Grid.new(@width, @height)
   for cell in cells {
     if @contains(cell) { chosen.set(cell.x, cell.y, true) }
@@ -110,14 +113,23 @@ internal fn Grid.with_just(self, cells: [Cell]) -> Grid {
   chosen
 }
 
-// Fills a position in `cells`, which can't be in the frame.
-internal fn Grid.fill(edit self, index: Int) {
-  require @is_within_frame(index)
+// Fills or empties some positions in `cells`, which can't be in the frame.
+internal fn Grid.set_all(edit self, positions: [Int], is_filled: Bool) {
+  require positions.all(at => @is_within_frame(at))
+  claim every at, cell in @cells {
+    cell == if positions.has(at) { is_filled } else { (old @cells)[at] }
+  }
 
-  @cells[index] = true
+  claim if is_filled {
+    @area() >= (old self).area() + Int(positions.size > 0 and not (old @cells)[positions[0]])
+  }
+
+  for at in positions { @cells[at] = is_filled }
 }
 
 internal fn Grid.is_within_frame(self, index: Int) -> Bool {
+  claim result == @is_own(index)
+
   @stride() <= index < @cells.size - @stride() and 1 <= index % @stride() <= @width
 }
 
@@ -143,6 +155,11 @@ internal spec fn Grid.position(self, x: Int, y: Int) -> Int { (y + 1) * (@width 
 
 internal spec fn Grid.has(self, x: Int, y: Int) -> Bool {
   0 <= x < @width and 0 <= y < @height and @cells.get(@position(x, y)) == true
+}
+
+// `is_within_frame` for proofs.
+internal spec fn Grid.is_own(self, index: Int) -> Bool {
+  @width + 2 <= index < @cells.size - (@width + 2) and 1 <= index % (@width + 2) <= @width
 }
 
 internal fn Grid.cell_at(self, index: Int) -> Cell {

@@ -9,6 +9,7 @@ internal type Pieces {
   // others have 0, which is in the frame.
   parents: List<Int>,
 }
+  claim every at, parent in @parents { 0 <= parent <= at }
 
 internal fn Pieces.new(grid: Grid) -> Pieces { Pieces { parents: List.filled(grid.cells.size, 0) } }
 
@@ -27,6 +28,8 @@ internal fn Pieces.add(edit self, grid: Grid, at: Int) {
 internal fn Pieces.piece_of(edit self, at: Int) -> Int {
   var first = at
   while @parents[first] < first {
+    decreases first
+
     @parents[first] = @parents[@parents[first]]
     first = @parents[first]
   }

@@ -1,5 +1,6 @@
 // Fills pinholes: small holes that have no mark, and no piece inside them.
 
+import ./cleaning_rules { is_in_any, is_small_group }
 import ./floods { Floods }
 import ./grid { Grid }
 import ./neighborhood { neighbors }
@@ -12,16 +13,33 @@ internal fn fill(
   marks: Grid,
   edit floods: Floods,
 ) -> List<List<Int>> {
+  claim every hole in result { is_small_group(hole, old grid, false, limit, marks) }
+  claim every at, is_filled in grid.cells {
+    is_filled == ((old grid).cells[at] or is_in_any(at, result))
+  }
+
+  claim grid.area() >= (old grid).area() + result.size
+
   var pinholes = List<List<Int>>()
   if limit == 0 { return pinholes }
 
   floods.forget()
   for at in near {
+    invariant every hole in pinholes { is_small_group(hole, old grid, false, limit, marks) }
+    invariant every cell, is_filled in grid.cells {
+      is_filled == ((old grid).cells[cell] or is_in_any(cell, pinholes))
+    }
+
     for next in neighbors(at, grid.stride()) {
+      invariant every hole in pinholes { is_small_group(hole, old grid, false, limit, marks) }
+      invariant every cell, is_filled in grid.cells {
+        is_filled == ((old grid).cells[cell] or is_in_any(cell, pinholes))
+      }
+
       if grid.cells[next] { continue }
       hole = floods.small_group(grid, next, limit, marks) else continue
       if surrounds_a_piece(grid, hole) { continue }
-      for inside in hole { grid.fill(inside) }
+      grid.set_all(hole, true)
       pinholes.push(hole)
     }
   }
