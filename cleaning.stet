@@ -3,14 +3,13 @@
 part proofs/reported_cells
 
 import ./cleaning_rules {
-  are_whole_pieces, has_neighbors_of, is_closed, is_in_any, is_inside, is_listed, is_small_group,
+  are_whole_pieces, is_closed, is_in_any, is_inside, is_listed, is_small_group,
   reports_every_change,
 }
 import ./floods { Floods }
 import ./gaps { Bridger }
 import ./grid { Cell, Grid }
 import ./pinholes
-import ./topology
 
 pub data Cleaned { grid: Grid, report: CleaningReport }
 
@@ -59,9 +58,6 @@ internal fn clean(
       == ((scan.has(cell.x, cell.y) and not is_listed(cell, report.specks))
         or report.bridges.has(cell)
         or is_listed(cell, report.pinholes))
-  } by {
-    listed_by_position(report.specks, scan, specks, cell)
-    listed_by_position(report.pinholes, scan, holes, cell)
   }
 
   prove every i in 0..specks.size { are_whole_pieces(report.specks[i], scan) } by {
@@ -114,19 +110,13 @@ fn fill_gaps_and_pinholes(
   var bridges = List<Int>(), holes = List<List<Int>>()
   while not fresh.is_empty() {
     decreases grid.cells.size - grid.area() + Int(not fresh.is_empty())
-    invariant is_mended(grid, old grid, bridges, holes, pinhole_limit, marks)
 
     new_bridges = bridger.bridge(edit grid, fresh)
     fresh.extend(new_bridges)
     new_holes = pinholes.fill(edit grid, fresh, pinhole_limit, marks, edit floods)
     fresh = new_holes.flat_map(hole => hole)
-    spec before = holes
-    spec added = new_holes
     bridges.append(new_bridges)
     holes.append(new_holes)
-    prove every at: Int {
-      is_in_any(at, holes) == (is_in_any(at, before) or is_in_any(at, added))
-    }
   }
 
   spec unsorted = holes

@@ -26,16 +26,8 @@ internal fn fill(
   floods.forget()
   for at in near {
     invariant every hole in pinholes { is_small_group(hole, old grid, false, limit, marks) }
-    invariant every cell, is_filled in grid.cells {
-      is_filled == ((old grid).cells[cell] or is_in_any(cell, pinholes))
-    }
 
     for next in neighbors(at, grid.stride()) {
-      invariant every hole in pinholes { is_small_group(hole, old grid, false, limit, marks) }
-      invariant every cell, is_filled in grid.cells {
-        is_filled == ((old grid).cells[cell] or is_in_any(cell, pinholes))
-      }
-
       if grid.cells[next] { continue }
       hole = floods.small_group(grid, next, limit, marks) else continue
       if surrounds_a_piece(grid, hole) { continue }
