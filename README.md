@@ -2,7 +2,7 @@
 
 A Stet package that thins a filled shape on a grid to a branching centerline with local widths. It
 prunes whiskers, and keeps every piece and every hole. Use it to turn a river, a root or a
-handwritten letter into lines.
+handwritten letter into lines. It can [clean a dirty scan](#cleaning-a-scan) first.
 
 Add it to a project with `stet add PATH/TO/THIS/FOLDER shapes/centerline`, and then:
 
@@ -48,6 +48,7 @@ length 10.0, widths 1 3 5 5 5 5 5 5 5 5 5
 |-|-|
 | `find(shape, pins = [], whisker_ratio = 1.0)` | Thins and prunes, and returns a `Centerline`. |
 | `thin(shape, pins = [])` | Only thins, and returns a `Grid`. |
+| `clean(scan, speck_limit = 0, gap_limit = 0, pinhole_limit = 0, pins = [], marks = [])` | Drops specks, bridges gaps and fills pinholes, and returns a `Cleaned`. |
 | `Grid.filled_by(width, height, (x, y) => …)` | Makes a grid from your own data, such as an image's dark pixels. |
 | `Grid.parse(picture)` | Reads rows of `#` and `.`, which is also how a grid prints. |
 | `Grid.new(width, height)`, `set(x, y, is_filled)`, `is_filled(x, y)` | Make an empty grid, and write and read its cells. |
@@ -79,7 +80,8 @@ is a whisker if its farthest tip is less than `whisker_ratio` times the shape's 
 junction, or if it's a twig of a stretch that's so short. Whiskers go shortest first, until their
 junction is a plain line. Then, where a line's end swerves out to a corner of the shape, that hook
 is trimmed if it's as short. Last, any dead end that this has made into a whisker goes too. So a
-pointed branch of up to about two widths can go. A pin or a lower ratio keeps it.
+pointed branch of up to about two widths can go. A pin or a lower ratio keeps it. A stretch that's
+exactly as long as the limit isn't short.
 
 When whiskers at one junction are exactly as long and not all can go, those whose farthest tips come
 first in reading order stay: the top row first, and then left to right. If a whisker has several
@@ -92,10 +94,87 @@ Raise the ratio for ragged shapes. At 0 nothing is pruned. At infinity, every si
 that doesn't lead to a loop or a pin, and a piece that has neither keeps its longest path, less any
 hooks.
 
+## Cleaning a scan
+
+`find` and `thin` keep every piece and hole, even those that are only dirt. They never clean a grid,
+so call `clean` first:
+
+```stet
+import shapes/centerline { Grid }
+
+fn main() {
+  scan = Grid.parse("""
+    .#..................
+    ....................
+    ########..##########
+    ###.####..##########
+    ########..#####.####
+    ########..##########
+    ########..##########
+    ....................
+    ..............##....
+    """)
+
+  cleaned = centerline.clean(scan, speck_limit: 2, gap_limit: 2, pinhole_limit: 1)
+  report = cleaned.report
+  Console.print("{report.specks.size} specks, {report.pinholes.size} pinholes")
+  Console.print("{report.bridges.size} cells of bridges")
+  Console.print("{centerline.find(cleaned.grid).grid}")
+}
+```
+
+Four pieces with two holes become one line:
+
+```text
+2 specks, 2 pinholes
+10 cells of bridges
+....................
+....................
+....................
+....................
+..################..
+....................
+....................
+....................
+....................
+```
+
+**Separate strokes that come within the gap limit get joined,** such as two letters, or an i and its
+dot. Keep the limit under the space between them, or mark that space, and check the report.
+
+A limit of 0 turns its step off. Pins are those that you'd give `find`. Marks are empty cells that
+have to stay empty, such as a small island that's real. Each step works on what the one before left:
+
+1. **Drop specks.** A speck is a piece with no pin, and no more cells than `speck_limit`. A piece in
+   its hole is judged separately.
+2. **Bridge gaps.** Take two cells of different pieces, with no more than `gap_limit` columns
+   between them, and no more rows. The other cells that the line between their centers passes
+   through are a gap, if all are empty and unmarked. Touching a corner isn't passing through. All
+   gaps are filled at once, and that's repeated until there are none. A piece isn't bridged to
+   itself, so a C stays open.
+3. **Fill pinholes.** A pinhole is a hole with no more cells than `pinhole_limit`, no mark, and no
+   piece inside it. Holes that bridging made count too.
+
+Where marks keep two pieces apart, a filled pinhole can be one end of a new gap. Steps 2 and 3 then
+repeat, so that cleaning the result again changes nothing.
+
+A `Cleaned` has the `grid`, of the same size, and a `report`. That has the cells of each of the
+`specks`, one list of the cells of all `bridges`, and the cells of each of the `pinholes`. Cells are
+in reading order, and specks and pinholes are ordered by their first cells. A dropped cell that was
+filled again is in both places.
+
+`clean` fails with `MisplacedMark` for the first mark that's filled in the scan, or outside it.
+Otherwise it fails with `PinOutsideShape` for the first pin that isn't filled in the cleaned grid.
+So a pin may be in a gap or a pinhole.
+
 ## Speed
 
 On one core, `find` takes 2 to 3 seconds for 4096 by 4096 cells of solid or winding shapes. Random
 static of that size, which has five million branches, takes 13 to 23 seconds and 3 GB.
+
+With a gap limit of 5, `clean` takes under a second for a dirty river of that size, and up to 9
+seconds and 1.1 GB for static or fine patterns. Its time grows at least with the square of the gap
+limit.
 
 ## What's proved
 
@@ -119,6 +198,20 @@ The graph that `find` returns:
 - Each point's clearance is the distance to the shape's nearest empty cell. It's the `F64` square
   root of the exact squared distance.
 
+`clean` doesn't run forever either. Of its calls that don't panic:
+
+- It fails for a mark just when one is filled or outside the grid, and names the first. Otherwise it
+  can only fail for a pin that wasn't filled in the scan.
+- The cleaned grid has the scan's size, every pin is filled in it, and every mark is empty.
+- The report has every change: the cleaned grid is the scan less the specks, plus the bridges and
+  the pinholes.
+- Only whole pieces are dropped, so none is split. No reported speck has a pin, or more cells than
+  the speck limit.
+- No reported pinhole has more cells than the pinhole limit, and a gap limit of 0 reports no
+  bridges.
+
+That would still hold if it cleaned nothing, or filled the wrong unmarked cells.
+
 ## What's checked on every call
 
 Pruning takes only dead ends. Choosing what to cut isn't proved, so the code checks each cell as it
@@ -137,6 +230,12 @@ ends, or none.
   whole result, long branches stay, and nothing that's pruned is far from what's left.
 - That a piece gets the same centerline anywhere. Each piece of a generated shape is compared with
   itself alone, in a grid that just fits it.
+- That a stretch of exactly the least length isn't short.
+- That `clean` finds every speck, and fills just the gaps and pinholes, and the order of its report.
+  It's compared with a plain version, on every grid of 4 by 3 and on generated scans. Those also
+  check that a second cleaning changes nothing, and that a gap limit of 0 joins no pieces and makes
+  no holes.
+- That a pin may be in a gap or a pinhole, and which pin a failure of `clean` names.
 - Which ends are hooks, and the default ratio.
 - That the graph has a loop for each hole, on every grid of 4 by 4 and on generated shapes.
 - That lines run down the middle of strokes and tapers, for their whole length. A dot would meet

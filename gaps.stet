@@ -59,6 +59,7 @@ fn Bridger.gaps_from(edit self, grid: Grid, fresh: [Int]) -> List<Int> {
   reach = min(@limit, max(grid.width, grid.height)) + 1
   var found = List<Int>(), gap = List<Int>()
   for at in fresh {
+    // A gap starts at an empty neighbor.
     if neighbors(at, grid.stride()).all(next => grid.cells[next]) { continue }
     (from, piece) = (grid.cell_at(at), @pieces.piece_of(at))
     for y in max(from.y - reach, 0)..min(from.y + reach + 1, grid.height) {

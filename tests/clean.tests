@@ -162,3 +162,24 @@ test "a gap that only a filled pinhole opens is bridged too, so that cleaning ag
     report: CleaningReport { bridges: cells([(2, 2)]), pinholes: [cells([(1, 1)])] },
   }
 }
+
+test "README.md's scan becomes one line" {
+  scan = Grid.parse("""
+    .#..................
+    ....................
+    ########..##########
+    ###.####..##########
+    ########..#####.####
+    ########..##########
+    ########..##########
+    ....................
+    ..............##....
+    """)
+
+  // Without cleaning, the centerline keeps the dirt.
+  expect model.topology(find(scan).grid) == Topology { pieces: 4, holes: 2 }
+
+  Cleaned { grid, report } = clean(scan, speck_limit: 2, gap_limit: 2, pinhole_limit: 1)
+  expect (report.specks.size, report.pinholes.size, report.bridges.size) == (2, 2, 10)
+  expect find(grid).grid == Grid.filled_by(20, 9, (x, y) => y == 4 and 2 <= x < 18)
+}
