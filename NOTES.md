@@ -1,17 +1,14 @@
 # Notes
 
 ## Open questions
-- Is it right to bridge a gap that only appears once a pinhole is filled? The three steps, taken
-  once each, can leave one, and a second cleaning would then change the grid, against rule 12. It
-  takes marks that block every other line between two pieces. Below, with gap and pinhole limits of
-  1 and a mark at each `m`, filling (1, 1) makes (2, 2) a gap. I kept rule 12: bridging and filling
-  pinholes repeat until neither finds anything, so the pieces are joined. The other way would be to
-  leave that pinhole open. For now, a mark at (2, 2) keeps them apart.
+- May a tolerance take a line out of the shape, or flatten a loop? The ticket's steps alone would do
+  both, against rules 1 and 2, which it doesn't name. At a tolerance of 4, the V below would become
+  one segment across its empty top row, and the ring would become one point twice, of length 0. I
+  kept the rules: where a segment would break one, its farthest point stays, however near it is.
 
-      .#..
-      #.#.
-      .#.m
-      ..m#
+      #...#    .#.
+      .#.#.    #.#
+      ..#..    .#.
 
 ## Rules that must always hold
 1. The centerline lies within my shape.
@@ -28,6 +25,10 @@
 11. With a gap limit of 0, cleaning never joins two pieces or makes a hole.
 12. Cleaning a cleaned grid, with the same limits, pins and marks, changes nothing and reports
     nothing.
+13. Each point that a tolerance drops is within that tolerance of the segment that replaced it.
+14. The points that stay are the branch's own, in order and with their clearances, and include its
+    first and last.
+15. The grid, the nodes, and which branches join them are the same at any tolerance.
 
 ## Other rules that a user would notice
 - Filled cells join at corners, and empty ones don't. So a diagonal stroke is one piece, and a
@@ -54,5 +55,5 @@
 - A round blob becomes a dot, or a line of a few cells.
 - Only a pin on one of its own cells saves a piece from being a speck. A pin in its hole doesn't.
 - With a gap limit of up to 5, a scan of 4096 by 4096 is cleaned in seconds, not minutes.
-- A negative or NaN ratio, a negative limit for cleaning, or setting a cell outside the grid, is the
-  caller's bug and panics.
+- A negative or NaN ratio or tolerance, a negative limit for cleaning, or setting a cell outside the
+  grid, is the caller's bug and panics.
