@@ -53,9 +53,27 @@ pub fn Node.kind(self) -> NodeKind {
 
 internal fn Node.is_loose_end(self) -> Bool { @kind() == :end and not @is_pinned }
 
-// The length of the polyline, in which a diagonal step counts as the square root of 2.
-pub fn Branch.length(self) -> F64 { @steps().length() }
+// The sum of the straight distances from each point to the next.
+pub fn Branch.length(self) -> F64 {
+  // Runs along a row, a column or a diagonal are counted in steps, so that rounding doesn't make
+  // their length depend on how many points they have.
+  var steps = Steps {}, slanted = 0.0
+  for i in 1..@points.size {
+    columns = (@points[i].x - @points[i - 1].x).abs()
+    rows = (@points[i].y - @points[i - 1].y).abs()
+    if columns == rows {
+      steps.diagonal += rows
+    } else if columns == 0 or rows == 0 {
+      steps.straight += columns + rows
+    } else {
+      slanted += F64(columns).hypot(F64(rows))
+    }
+  }
 
+  steps.length() + slanted
+}
+
+// The steps of a branch that still has a point for each cell.
 internal fn Branch.steps(self) -> Steps {
   var diagonal = 0
   for i in 1..@points.size { diagonal += Int(@points[i].is_diagonal_to(@points[i - 1])) }

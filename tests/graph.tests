@@ -1,4 +1,4 @@
-import centerline { Cell, Centerline, Grid, NodeKind, Point, find }
+import centerline { Branch, Cell, Centerline, Grid, NodeKind, Point, find }
 import ../model { Topology }
 import ../samples { Sample }
 
@@ -40,6 +40,15 @@ test "a Y is three branches at a junction" {
   line = find(Grid.parse("#...#\n.#.#.\n..#..\n..#..\n..#.."))
   expect kinds(line) == [:end, :end, :junction, :end]
   expect line.branches.map(branch => branch.length()) == [8.0.sqrt(), 8.0.sqrt(), 2.0]
+}
+
+fn length_through(places: [(Int, Int)]) -> F64 {
+  Branch { from: 0, to: 1, points: places.map(((x, y)) => Point { x, y, clearance: 1.0 }) }.length()
+}
+
+test "a branch's length is the sum of its straight distances, however far apart its points are" {
+  expect length_through([(0, 0), (3, 4), (3, 1), (1, 1)]) == 10.0
+  expect length_through([(7, 0), (0, 7)]) == length_through(List.filled_by(8, i => (7 - i, i)))
 }
 
 test "an X is four branches at one junction" {
