@@ -10,6 +10,7 @@ import ./clearance
 import ./graph_rules { draws_its_grid, is_measured, is_on, marks_pins, spot, takes_clearances_from }
 import ./grid
 import ./pruning
+import ./simplifying
 import ./thinning
 import ./topology
 import ./tracing
@@ -44,11 +45,21 @@ MisplacedMark is Shown {
 // How long a dead end has to be, as a multiple of the shape's width at the junction that it leaves.
 pub type WhiskerRatio = F64 where it >= 0.0
 
+// How far, in cells, a point that's dropped from a branch may be from the segment that replaces it.
+pub type Tolerance = F64 where it >= 0.0
+
 // Returns a shape's centerline, which runs through each pin. A dead end is pruned if its farthest
 // tip is less than `whisker_ratio` widths from its junction, unless it's the line's only way on. A
 // ratio of 0 prunes nothing.
-pub fn find(shape: Grid, pins: [Cell] = [], whisker_ratio: WhiskerRatio = 1.0) -> Centerline
-    fails PinOutsideShape {
+//
+// Each branch then drops points that are within `tolerance` of a straight segment. A tolerance of 0
+// keeps a point for every cell.
+pub fn find(
+  shape: Grid,
+  pins: [Cell] = [],
+  whisker_ratio: WhiskerRatio = 1.0,
+  tolerance: Tolerance = 0.0,
+) -> Centerline fails PinOutsideShape {
   claim terminates
   claim fails == pins.any(pin => not shape.is_filled(pin.x, pin.y))
   claim if succeeds { lies_within(result.grid, shape) }
@@ -59,10 +70,8 @@ pub fn find(shape: Grid, pins: [Cell] = [], whisker_ratio: WhiskerRatio = 1.0) -
     lies_within(result.grid, whole) and topology.lacks_only_dead_ends(result.grid, whole)
   }
 
-  claim if succeeds {
-    draws_its_grid(result) and graph_rules.has_pieces_of(result, shape)
-  }
-
+  claim if succeeds and tolerance == 0.0 { draws_its_grid(result) }
+  claim if succeeds { graph_rules.has_pieces_of(result, shape) }
   claim if succeeds { has_true_clearances(result, shape) }
   claim if succeeds { has_pinned_nodes(result, pins) }
 
@@ -70,11 +79,12 @@ pub fn find(shape: Grid, pins: [Cell] = [], whisker_ratio: WhiskerRatio = 1.0) -
   squared_clearances = clearance.squared_clearances(shape)
   lines = peeled(shape, pinned, squared_clearances)
   spec unpruned = lines
-  line = pruning.prune(lines, pinned, squared_clearances, whisker_ratio)
+  var line = pruning.prune(lines, pinned, squared_clearances, whisker_ratio)
   proof topology.reduction_lacks_only_dead_ends(line.grid, unpruned)
   proof graph_rules.graph_has_its_grids_pieces(line)
   proof clearances_are_true(line, shape, squared_clearances)
   proof pins_are_nodes(line, shape, pins, pinned)
+  if tolerance > 0.0 { simplifying.simplify(edit line, tolerance) }
   line
 }
 

@@ -11,7 +11,7 @@ import ./grid { Cell, Grid }
 import ./neighborhood { Neighborhood, around, has_link, is_linked, link_count, neighbors, offset }
 
 // The same lines twice: as cells in a grid of the shape's size, and as a graph. Each filled cell is
-// either one node, or an inner point of one branch.
+// either one node, or an inner point of one branch, unless a tolerance dropped that point.
 pub data Centerline { grid: Grid, nodes: List<Node>, branches: List<Branch> }
 
 // A cell of the centerline. Its clearance is the distance from its center to the center of the
@@ -25,8 +25,8 @@ pub data Node { point: Point, is_pinned: Bool, branches: List<Int> }
 // A waypoint is a pin in the middle of a line, or the first cell of a ring that has no other node.
 pub type NodeKind = dot | end | waypoint | junction
 
-// A polyline between two nodes, given by their positions in the Centerline's list. It has a point
-// for each cell on the way, including both nodes' cells.
+// A polyline between two nodes, given by their positions in the Centerline's list. It has both
+// nodes' points, and one for each cell on the way that a tolerance didn't drop.
 pub data Branch { from: Int, to: Int, points: List<Point> }
 
 pub fn Point.cell(self) -> Cell { Cell { x: @x, y: @y } }

@@ -1,0 +1,24 @@
+fn from_origin(x: Int, y: Int) -> Segment {
+  Segment { from: Cell { x: 0, y: 0 }, to: Cell { x, y } }
+}
+
+test "a cell beside a segment is measured straight across" {
+  expect from_origin(4, 3).distance_to(Cell { x: 1, y: 0 }) == 0.6
+}
+
+test "a cell beyond an end is measured from that end" {
+  length = each(0..20)
+  expect from_origin(length, length).distance_to(Cell { x: -3, y: 0 }) == 3.0
+  expect from_origin(length, length).distance_to(Cell { x: length, y: length + 3 }) == 3.0
+}
+
+test "cells beside a segment and beyond it can be exactly as remote" {
+  segment = from_origin(3, 3)
+  expect segment.remoteness(Cell { x: 2, y: 0 }) == segment.remoteness(Cell { x: 4, y: 4 })
+}
+
+test "a long segment's remoteness doesn't overflow" {
+  segment = from_origin(10_000_000, 1)
+  expect segment.remoteness(Cell { x: 20_000_000, y: 0 })
+    > segment.remoteness(Cell { x: 20_000_000, y: 1 })
+}

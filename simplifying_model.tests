@@ -1,0 +1,35 @@
+// A slow, plain version of what a tolerance does to a branch, from the words of README.md. Its
+// arithmetic is exact.
+
+import ./centerline { Cell, Point }
+import ./model { squared_distance }
+
+pub data Fraction { top: Int, bottom: Int = 1 }
+
+pub fn Fraction.exceeds(self, other: Fraction) -> Bool { @top * other.bottom > other.top * @bottom }
+
+pub fn simplified(points: [Point], squared_tolerance: Fraction) -> List<Point> {
+  if points.size == 2 { return points }
+  (first, last) = (points[0], points[points.size - 1])
+  squares =
+    points.map(point => squared_distance_to_segment(point.cell(), first.cell(), last.cell()))
+  inner = List.filled_by(points.size - 2, i => i + 1).sorted_by(i => (points[i].y, points[i].x))
+  var farthest = inner[0]
+  for i in inner {
+    if squares[i].exceeds(squares[farthest]) { farthest = i }
+  }
+
+  if not squares[farthest].exceeds(squared_tolerance) { return [first, last] }
+  simplified(points[..=farthest], squared_tolerance)
+    + simplified(points[farthest..], squared_tolerance)[1..]
+}
+
+// This goes by the sides of the triangle: an end is nearest if its angle isn't acute, and otherwise
+// Heron's formula gives the height.
+pub fn squared_distance_to_segment(cell: Cell, a: Cell, b: Cell) -> Fraction {
+  (to_a, to_b, base) =
+    (squared_distance(cell, a), squared_distance(cell, b), squared_distance(a, b))
+  if to_b >= to_a + base { return Fraction { top: to_a } }
+  if to_a >= to_b + base { return Fraction { top: to_b } }
+  Fraction { top: 4 * to_a * base - (to_a + base - to_b).pow(2), bottom: 4 * base }
+}

@@ -1,0 +1,69 @@
+import centerline { Branch, Cell, Centerline, Grid, Tolerance, find }
+import ../samples { Stroke }
+
+// Reads a picture whose rows are parted by slashes.
+fn picture(rows: Str) -> Grid { Grid.parse(rows.replace("/", "\n")) }
+
+fn describe(branch: Branch) -> Text {
+  places = branch.points.map(point => "({point.x}, {point.y})").join(" ")
+  "{places}: {branch.length().to_fixed(3)}"
+}
+
+fn branches(line: Centerline) -> List<Text> { line.branches.map(describe) }
+
+// The line of a solid 9 by 5, with pins at its top left and in its last column.
+fn pinned_block(last_y: Int, tolerance: Tolerance) -> Centerline {
+  pins = [Cell { x: 0, y: 0 }, Cell { x: 8, y: last_y }]
+  find(Grid.filled_by(9, 5, (_, _) => true), pins, tolerance: tolerance)
+}
+
+test "a tolerance can't be negative or NaN" { expect Tolerance.of(each(-0.001, F64.nan())) is none }
+
+test "a larger tolerance leaves fewer points, and 0 leaves them all" {
+  whole = pinned_block(4, 0.0).branches
+  expect whole.map(branch => branch.points.size) == [9]
+
+  line = pinned_block(4, 0.5)
+  expect branches(line) == ["(0, 0) (2, 2) (6, 2) (8, 4): 9.657"]
+  expect line.branches[0].points.map(point => point.clearance) == [1.0, 3.0, 3.0, 1.0]
+  expect line.branches[0].length() == whole[0].length()
+
+  expect branches(pinned_block(4, 1.0)) == ["(0, 0) (8, 4): 8.944"]
+}
+
+test "of equally far points, the first in reading order stays" {
+  expect branches(pinned_block(0, 1.0)) == ["(0, 0) (2, 2) (6, 2) (8, 0): 9.657"]
+  expect branches(pinned_block(0, 1.5)) == ["(0, 0) (2, 2) (8, 0): 9.153"]
+}
+
+test "a point that's exactly the tolerance away goes" {
+  expect branches(pinned_block(0, each(2.0, F64.infinity()))) == ["(0, 0) (8, 0): 8.000"]
+}
+
+test "a pin in mid-line stays, and the grid has every cell" {
+  bar = picture("#########")
+  line = find(bar, [Cell { x: 3, y: 0 }], tolerance: 5.0)
+  expect branches(line) == ["(0, 0) (3, 0): 3.000", "(3, 0) (8, 0): 5.000"]
+  expect line.grid == bar
+}
+
+test "junctions and dots stay" {
+  line = find(picture("#.....#/.#...#./..#.#../...#.../...#.../...#.../...#..#"), tolerance: 1.0)
+  expect branches(line) == ["(0, 0) (3, 3): 4.243", "(6, 0) (3, 3): 4.243", "(3, 3) (3, 6): 3.000"]
+  expect line.nodes.filter(node => node.kind() == :dot).map(node => node.point.cell())
+    == [Cell { x: 6, y: 6 }]
+}
+
+test "a ring is first measured from its one node" {
+  expect branches(find(picture("..#../.#.#./#...#/.#.#./..#.."), tolerance: 1.0))
+    == ["(2, 0) (0, 2) (2, 4) (4, 2) (2, 0): 11.314"]
+}
+
+test "a straight stroke at 22 degrees is one segment" {
+  stroke = Stroke { from: (10.0, 10.0), to: (178.0, 77.0), radius: each(1.0, 2.5, 6.0) }
+  shape = Grid.filled_by(190, 90, (x, y) => stroke.covers(x, y))
+  pins = [Cell { x: 10, y: 10 }, Cell { x: 178, y: 77 }]
+  expect find(shape, pins).branches.map(branch => (branch.points.size, branch.length().round_to(1)))
+    == [(169, 195.8)]
+  expect branches(find(shape, pins, tolerance: 1.0)) == ["(10, 10) (178, 77): 180.867"]
+}
