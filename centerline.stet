@@ -52,8 +52,8 @@ pub type Tolerance = F64 where it >= 0.0
 // tip is less than `whisker_ratio` widths from its junction, unless it's the line's only way on. A
 // ratio of 0 prunes nothing.
 //
-// Each branch then drops points that are within `tolerance` of a straight segment. A tolerance of 0
-// keeps a point for every cell.
+// Each branch then drops points that are within `tolerance` of a straight segment, where that
+// segment stays in the shape. A tolerance of 0 keeps a point for every cell.
 pub fn find(
   shape: Grid,
   pins: [Cell] = [],
@@ -84,7 +84,7 @@ pub fn find(
   proof graph_rules.graph_has_its_grids_pieces(line)
   proof clearances_are_true(line, shape, squared_clearances)
   proof pins_are_nodes(line, shape, pins, pinned)
-  if tolerance > 0.0 { simplifying.simplify(edit line, tolerance) }
+  if tolerance > 0.0 { simplifying.simplify(edit line, shape, tolerance) }
   line
 }
 

@@ -4,6 +4,7 @@ import ./cleaning_rules { is_free }
 import ./grid { Cell, Grid }
 import ./neighborhood { neighbors }
 import ./pieces { Pieces }
+import ./segments { next_cell }
 
 internal type Bridger {
   limit: Int,
@@ -89,11 +90,7 @@ fn list_gap(edit gap: List<Int>, grid: Grid, marks: Grid, from: Cell, to: Cell) 
     decreases columns - columns_crossed + rows - rows_crossed
     invariant 0 <= columns_crossed <= columns and 0 <= rows_crossed <= rows
 
-    // How far along the line it next enters a column, and a row, in units of 1 / (2 * columns *
-    // rows) of its length. If they're equal, it goes through a corner.
-    (next_column, next_row) = ((2 * columns_crossed + 1) * rows, (2 * rows_crossed + 1) * columns)
-    columns_crossed += Int(next_column <= next_row)
-    rows_crossed += Int(next_row <= next_column)
+    (columns_crossed, rows_crossed) = next_cell(columns, rows, columns_crossed, rows_crossed)
     if columns_crossed >= columns and rows_crossed >= rows { return }
 
     at = grid.index_of(from.x + across * columns_crossed, from.y + down * rows_crossed)

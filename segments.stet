@@ -24,6 +24,28 @@ internal fn Segment.remoteness(self, cell: Cell) -> i128 {
   across * across + beyond * beyond
 }
 
+// The cells that the segment passes through, in order, including both ends. Touching a corner isn't
+// passing through.
+internal fn Segment.cells(self) -> List<Cell> {
+  (columns, rows) = ((@to.x - @from.x).abs(), (@to.y - @from.y).abs())
+  (right, down) = ((@to.x - @from.x).sign(), (@to.y - @from.y).sign())
+  var cells: List<Cell> = [@from], x = 0, y = 0
+  while x < columns or y < rows {
+    (x, y) = next_cell(columns, rows, x, y)
+    cells.push(Cell { x: @from.x + right * x, y: @from.y + down * y })
+  }
+
+  cells
+}
+
+// The cell that a segment from (0, 0) to (columns, rows) enters when it leaves (x, y).
+internal fn next_cell(columns: Int, rows: Int, x: Int, y: Int) -> (Int, Int) {
+  // How far along the segment it next enters a column, and a row, in units of 1 / (2 * columns *
+  // rows) of its length. If they're equal, it goes through a corner.
+  (next_column, next_row) = ((2 * x + 1) * rows, (2 * y + 1) * columns)
+  (x + Int(next_column <= next_row), y + Int(next_row <= next_column))
+}
+
 // How far a cell is along the segment, and to one side of it, each times the segment's length.
 fn Segment.along(self, cell: Cell) -> Int {
   (cell.x - @from.x) * (@to.x - @from.x) + (cell.y - @from.y) * (@to.y - @from.y)

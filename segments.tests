@@ -1,3 +1,5 @@
+import ./cleaning_model
+
 fn from_origin(x: Int, y: Int) -> Segment {
   Segment { from: Cell { x: 0, y: 0 }, to: Cell { x, y } }
 }
@@ -21,4 +23,10 @@ test "a long segment's remoteness doesn't overflow" {
   segment = from_origin(10_000_000, 1)
   expect segment.remoteness(Cell { x: 20_000_000, y: 0 })
     > segment.remoteness(Cell { x: 20_000_000, y: 1 })
+}
+
+test "a segment's cells are those whose insides it passes through" {
+  segment = from_origin(each(-7..=7), each(-7..=7))
+  expect Set.of(segment.cells())
+    == Set.of(cleaning_model.cells_between(segment.from, segment.to) + [segment.from, segment.to])
 }

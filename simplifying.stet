@@ -1,22 +1,23 @@
 // Gives branches fewer points, by the method of Ramer, Douglas and Peucker.
 
+import ./grid { Grid }
 import ./segments { Segment }
 import ./tracing { Centerline, Point }
 
-internal fn simplify(edit line: Centerline, tolerance: F64) {
+internal fn simplify(edit line: Centerline, shape: Grid, tolerance: F64) {
   for edit branch in line.branches {
-    branch.points = kept_indexes(branch.points, tolerance).map(i => branch.points[i])
+    branch.points = kept_indexes(branch.points, shape, tolerance).map(i => branch.points[i])
   }
 }
 
 // Returns the positions of the points that stay, in order.
-fn kept_indexes(points: [Point], tolerance: F64) -> List<Int> {
+fn kept_indexes(points: [Point], shape: Grid, tolerance: F64) -> List<Int> {
   // `ends` has the last point of each part that's still to do, with the next on top. A zigzag is
   // split once for each of its turns, which would be too deep for recursion.
   var kept: List<Int> = [0], ends: List<Int> = [points.size - 1]
   while ends.last() is some(last) {
     first = kept[kept.size - 1]
-    if last == first + 1 or can_straighten(points, first, last, tolerance) {
+    if last == first + 1 or can_straighten(points, first, last, shape, tolerance) {
       kept.push(last)
       _ = ends.pop()
     } else {
@@ -28,9 +29,10 @@ fn kept_indexes(points: [Point], tolerance: F64) -> List<Int> {
 }
 
 // Whether one segment can replace the points between two others.
-fn can_straighten(points: [Point], first: Int, last: Int, tolerance: F64) -> Bool {
+fn can_straighten(points: [Point], first: Int, last: Int, shape: Grid, tolerance: F64) -> Bool {
   segment = Segment { from: points[first].cell(), to: points[last].cell() }
   points[first + 1..last].all(point => segment.distance_to(point.cell()) <= tolerance)
+    and segment.cells().all(cell => shape.is_filled(cell.x, cell.y))
 }
 
 // Finds the point between two others that's farthest from their segment. Of equally far ones, it's

@@ -1,14 +1,15 @@
 // A slow, plain version of what a tolerance does to a branch, from the words of README.md. Its
 // arithmetic is exact.
 
-import ./centerline { Cell, Point }
+import ./centerline { Cell, Grid, Point }
+import ./cleaning_model
 import ./model { squared_distance }
 
 pub data Fraction { top: Int, bottom: Int = 1 }
 
 pub fn Fraction.exceeds(self, other: Fraction) -> Bool { @top * other.bottom > other.top * @bottom }
 
-pub fn simplified(points: [Point], squared_tolerance: Fraction) -> List<Point> {
+pub fn simplified(points: [Point], shape: Grid, squared_tolerance: Fraction) -> List<Point> {
   if points.size == 2 { return points }
   (first, last) = (points[0], points[points.size - 1])
   squares =
@@ -19,9 +20,17 @@ pub fn simplified(points: [Point], squared_tolerance: Fraction) -> List<Point> {
     if squares[i].exceeds(squares[farthest]) { farthest = i }
   }
 
-  if not squares[farthest].exceeds(squared_tolerance) { return [first, last] }
-  simplified(points[..=farthest], squared_tolerance)
-    + simplified(points[farthest..], squared_tolerance)[1..]
+  if not squares[farthest].exceeds(squared_tolerance)
+      and lies_in(shape, first.cell(), last.cell()) {
+    return [first, last]
+  }
+
+  simplified(points[..=farthest], shape, squared_tolerance)
+    + simplified(points[farthest..], shape, squared_tolerance)[1..]
+}
+
+pub fn lies_in(shape: Grid, a: Cell, b: Cell) -> Bool {
+  cleaning_model.cells_between(a, b).all(cell => shape.is_filled(cell.x, cell.y))
 }
 
 // This goes by the sides of the triangle: an end is nearest if its angle isn't acute, and otherwise

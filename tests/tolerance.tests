@@ -67,3 +67,14 @@ test "a straight stroke at 22 degrees is one segment" {
     == [(169, 195.8)]
   expect branches(find(shape, pins, tolerance: 1.0)) == ["(10, 10) (178, 77): 180.867"]
 }
+
+test "no tolerance takes a line across empty cells" {
+  line = find(picture("#...#/.#.#./..#.."), tolerance: each(4.0, F64.infinity()))
+  expect branches(line) == ["(0, 0) (2, 2) (4, 0): 5.657"]
+}
+
+test "a segment may touch an empty cell's corner, but not cut it off" {
+  expect branches(find(picture("##../..##"), tolerance: 1.0)) == ["(0, 0) (3, 1): 3.162"]
+  expect branches(find(picture("###../...##"), tolerance: 1.0))
+    == ["(0, 0) (2, 0) (3, 1) (4, 1): 4.414"]
+}

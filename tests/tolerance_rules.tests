@@ -21,8 +21,15 @@ fn expect_rules_hold(shape: Grid, pins: [Cell], ratio: F64) {
     for index, branch in line.branches {
       points = whole.branches[index].points
       expect_only_near_points_dropped(branch.points, points, squared_tolerance)
-      expect branch.points == simplifying_model.simplified(points, squared_tolerance)
+      expect branch.points == simplifying_model.simplified(points, shape, squared_tolerance)
       expect (branch.length() - length_of(branch.points)).abs() < 1e-9
+      for i in 1..branch.points.size {
+        expect simplifying_model.lies_in(
+          shape,
+          branch.points[i - 1].cell(),
+          branch.points[i].cell(),
+        )
+      }
     }
   }
 }
