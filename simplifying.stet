@@ -1,6 +1,6 @@
 // Gives branches fewer points, by the method of Ramer, Douglas and Peucker.
 
-import ./grid { Grid }
+import ./grid { Cell, Grid }
 import ./segments { Segment }
 import ./tracing { Centerline, Point }
 
@@ -32,7 +32,35 @@ fn kept_indexes(points: [Point], shape: Grid, tolerance: F64) -> List<Int> {
 fn can_straighten(points: [Point], first: Int, last: Int, shape: Grid, tolerance: F64) -> Bool {
   segment = Segment { from: points[first].cell(), to: points[last].cell() }
   points[first + 1..last].all(point => segment.distance_to(point.cell()) <= tolerance)
-    and segment.cells().all(cell => shape.is_filled(cell.x, cell.y))
+    and keeps_to_shape(shape, points[first..=last], segment)
+}
+
+// Whether a segment lies in the shape, and passes each hole on the same side as the points that it
+// would replace. So a loop still goes around its hole.
+fn keeps_to_shape(shape: Grid, points: [Point], segment: Segment) -> Bool {
+  shortcut = segment.cells()
+  shortcut.all(cell => shape.is_filled(cell.x, cell.y))
+    and not has_hole_between(shape, points.map(point => point.cell()), shortcut)
+}
+
+// Whether two ways with the same ends, through neighboring filled cells, enclose an empty cell.
+fn has_hole_between(shape: Grid, way: [Cell], other_way: [Cell]) -> Bool {
+  // Going along a row, the crossings lead in and out by turns.
+  edges = (row_crossings(shape, way) + row_crossings(shape, other_way)).sorted()
+  edges.chunks(2).any(pair => shape.cells[pair[0]..pair[1]].has(false))
+}
+
+// For each step from one row to another, where its upper cell is in the grid's cells.
+fn row_crossings(grid: Grid, way: [Cell]) -> List<Int> {
+  var crossings = List<Int>()
+  for i in 1..way.size {
+    (a, b) = (way[i - 1], way[i])
+    if a.y != b.y {
+      crossings.push(min(grid.index_of(a.x, a.y), grid.index_of(b.x, b.y)))
+    }
+  }
+
+  crossings
 }
 
 // Finds the point between two others that's farthest from their segment. Of equally far ones, it's

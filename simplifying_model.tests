@@ -21,7 +21,8 @@ pub fn simplified(points: [Point], shape: Grid, squared_tolerance: Fraction) -> 
   }
 
   if not squares[farthest].exceeds(squared_tolerance)
-      and lies_in(shape, first.cell(), last.cell()) {
+      and lies_in(shape, first.cell(), last.cell())
+      and empty_cells_inside(shape, points + [first]).is_empty() {
     return [first, last]
   }
 
@@ -31,6 +32,31 @@ pub fn simplified(points: [Point], shape: Grid, squared_tolerance: Fraction) -> 
 
 pub fn lies_in(shape: Grid, a: Cell, b: Cell) -> Bool {
   cleaning_model.cells_between(a, b).all(cell => shape.is_filled(cell.x, cell.y))
+}
+
+// The empty cells that a closed polyline winds around.
+pub fn empty_cells_inside(shape: Grid, ring: [Point]) -> List<Cell> {
+  (columns, rows) = (ring.map(point => point.x).sorted(), ring.map(point => point.y).sorted())
+  var cells = List<Cell>()
+  for y in rows[0] + 1..rows[ring.size - 1] {
+    for x in columns[0] + 1..columns[ring.size - 1] {
+      if not shape.is_filled(x, y) and turns_around(ring, x, y) != 0 { cells.push(Cell { x, y }) }
+    }
+  }
+
+  cells
+}
+
+// Counts the sides that go down past a cell on its right, less those that go up.
+fn turns_around(ring: [Point], x: Int, y: Int) -> Int {
+  var turns = 0
+  for i in 1..ring.size {
+    (a, b) = (ring[i - 1], ring[i])
+    side = (a.x - x) * (b.y - y) - (a.y - y) * (b.x - x)
+    turns += Int(a.y <= y < b.y and side > 0) - Int(b.y <= y < a.y and side < 0)
+  }
+
+  turns
 }
 
 // This goes by the sides of the triangle: an end is nearest if its angle isn't acute, and otherwise

@@ -1,5 +1,6 @@
 import centerline { Branch, Cell, Centerline, Grid, Tolerance, find }
 import ../samples { Stroke }
+import ../simplifying_model { empty_cells_inside }
 
 // Reads a picture whose rows are parted by slashes.
 fn picture(rows: Str) -> Grid { Grid.parse(rows.replace("/", "\n")) }
@@ -77,4 +78,28 @@ test "a segment may touch an empty cell's corner, but not cut it off" {
   expect branches(find(picture("##../..##"), tolerance: 1.0)) == ["(0, 0) (3, 1): 3.162"]
   expect branches(find(picture("###../...##"), tolerance: 1.0))
     == ["(0, 0) (2, 0) (3, 1) (4, 1): 4.414"]
+}
+
+test "no tolerance shrinks a ring to a point" {
+  line = find(picture(".#./#.#/.#."), tolerance: each(4.0, F64.infinity()))
+  expect branches(line) == ["(1, 0) (0, 1) (1, 2) (2, 1) (1, 0): 5.657"]
+}
+
+test "a thick ring still goes around its hole, though flat segments would fit in the shape" {
+  hole = Cell { x: each(1..14), y: each(1..14) }
+  shape = Grid.filled_by(15, 15, (x, y) => Cell { x, y } != hole)
+  line = find(shape, whisker_ratio: F64.infinity(), tolerance: F64.infinity())
+  expect line.branches.size == 1
+  expect empty_cells_inside(shape, line.branches[0].points) == [hole]
+}
+
+test "the two ways around an island don't become the same segment" {
+  island = Cell { x: 15, y: each(1..8) }
+  river = Grid.filled_by(31, 9, (x, y) => Cell { x, y } != island)
+  line = find(river, [Cell { x: 0, y: 4 }, Cell { x: 30, y: 4 }], tolerance: F64.infinity())
+  ways = line.branches.filter(
+    way => not (line.nodes[way.from].is_pinned or line.nodes[way.to].is_pinned)
+  )
+  expect ways.size == 2
+  expect empty_cells_inside(river, ways[0].points + ways[1].points.reversed()) == [island]
 }

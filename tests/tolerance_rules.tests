@@ -23,6 +23,7 @@ fn expect_rules_hold(shape: Grid, pins: [Cell], ratio: F64) {
       expect_only_near_points_dropped(branch.points, points, squared_tolerance)
       expect branch.points == simplifying_model.simplified(points, shape, squared_tolerance)
       expect (branch.length() - length_of(branch.points)).abs() < 1e-9
+      expect simplifying_model.empty_cells_inside(shape, points + branch.points.reversed()) == []
       for i in 1..branch.points.size {
         expect simplifying_model.lies_in(
           shape,
