@@ -1,6 +1,6 @@
 // Straight segments between the centers of cells.
 
-import ./grid { Cell }
+import ./grid { Cell, Grid }
 
 // It's a single point if its ends are the same.
 internal data Segment { from: Cell, to: Cell }
@@ -24,18 +24,19 @@ internal fn Segment.remoteness(self, cell: Cell) -> i128 {
   across * across + beyond * beyond
 }
 
-// The cells that the segment passes through, in order, including both ends. Touching a corner isn't
-// passing through.
-internal fn Segment.cells(self) -> List<Cell> {
+// The cells that the segment passes through, in order, including both ends, or none if one of them
+// is empty. Touching a corner isn't passing through.
+internal fn Segment.cells_within(self, shape: Grid) -> List<Cell>? {
   (columns, rows) = ((@to.x - @from.x).abs(), (@to.y - @from.y).abs())
   (right, down) = ((@to.x - @from.x).sign(), (@to.y - @from.y).sign())
-  var cells: List<Cell> = [@from], x = 0, y = 0
-  while x < columns or y < rows {
+  var cells = List<Cell>(), x = 0, y = 0
+  loop {
+    cell = Cell { x: @from.x + right * x, y: @from.y + down * y }
+    if not shape.is_filled(cell.x, cell.y) { return none }
+    cells.push(cell)
+    if x == columns and y == rows { return cells }
     (x, y) = next_cell(columns, rows, x, y)
-    cells.push(Cell { x: @from.x + right * x, y: @from.y + down * y })
   }
-
-  cells
 }
 
 // The cell that a segment from (0, 0) to (columns, rows) enters when it leaves (x, y).
@@ -46,12 +47,13 @@ internal fn next_cell(columns: Int, rows: Int, x: Int, y: Int) -> (Int, Int) {
   (x + Int(next_column <= next_row), y + Int(next_row <= next_column))
 }
 
-// How far a cell is along the segment, and to one side of it, each times the segment's length.
+// How far a cell is along the segment, times the segment's length.
 fn Segment.along(self, cell: Cell) -> Int {
   (cell.x - @from.x) * (@to.x - @from.x) + (cell.y - @from.y) * (@to.y - @from.y)
 }
 
-fn Segment.across(self, cell: Cell) -> Int {
+// How far a cell is to the left of the segment's line, times the segment's length.
+internal fn Segment.across(self, cell: Cell) -> Int {
   (cell.x - @from.x) * (@to.y - @from.y) - (cell.y - @from.y) * (@to.x - @from.x)
 }
 

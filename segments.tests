@@ -26,7 +26,8 @@ test "a long segment's remoteness doesn't overflow" {
 }
 
 test "a segment's cells are those whose insides it passes through" {
-  segment = from_origin(each(-7..=7), each(-7..=7))
-  expect Set.of(segment.cells())
-    == Set.of(cleaning_model.cells_between(segment.from, segment.to) + [segment.from, segment.to])
+  (from, to) = (Cell { x: 7, y: 7 }, Cell { x: each(0..15), y: each(0..15) })
+  cells = Segment { from, to }.cells_within(Grid.filled_by(15, 15, (_, _) => true))
+  expect cells.map(found => Set.of(found))
+    == Set.of(cleaning_model.cells_between(from, to) + [from, to])
 }

@@ -1,6 +1,7 @@
 // Gives branches fewer points, by the method of Ramer, Douglas and Peucker.
 
 import ./grid { Cell, Grid }
+import ./hulls { Hulls }
 import ./segments { Segment }
 import ./tracing { Centerline, Point }
 
@@ -12,35 +13,56 @@ internal fn simplify(edit line: Centerline, shape: Grid, tolerance: F64) {
 
 // Returns the positions of the points that stay, in order.
 fn kept_indexes(points: [Point], shape: Grid, tolerance: F64) -> List<Int> {
+  hulls = Hulls.of(points)
+
   // `ends` has the last point of each part that's still to do, with the next on top. A zigzag is
   // split once for each of its turns, which would be too deep for recursion.
   var kept: List<Int> = [0], ends: List<Int> = [points.size - 1]
   while ends.last() is some(last) {
     first = kept[kept.size - 1]
-    if last == first + 1 or can_straighten(points, first, last, shape, tolerance) {
+    if split_between(points, hulls, first, last, shape, tolerance) is some(middle) {
+      ends.push(middle)
+    } else {
       kept.push(last)
       _ = ends.pop()
-    } else {
-      ends.push(farthest_between(points, first, last))
     }
   }
 
   kept
 }
 
-// Whether one segment can replace the points between two others.
-fn can_straighten(points: [Point], first: Int, last: Int, shape: Grid, tolerance: F64) -> Bool {
+// Finds the point to keep between two others, or returns none if one segment can replace them all.
+fn split_between(
+  points: [Point],
+  hulls: Hulls,
+  first: Int,
+  last: Int,
+  shape: Grid,
+  tolerance: F64,
+) -> Int? {
+  if last == first + 1 { return none }
   segment = Segment { from: points[first].cell(), to: points[last].cell() }
-  points[first + 1..last].all(point => segment.distance_to(point.cell()) <= tolerance)
+  farthest = farthest_of(points, hulls.outer_points(first + 1, last), segment)
+
+  // The farthest point gives a quick no. The last test is there so that the tolerance is proved to
+  // hold without trusting the hulls.
+  can_straighten = segment.distance_to(points[farthest].cell()) <= tolerance
     and keeps_to_shape(shape, points[first..=last], segment)
+    and points[first + 1..last].all(point => segment.distance_to(point.cell()) <= tolerance)
+  if can_straighten { none } else { farthest }
+}
+
+// Of equally far points, this chooses the first in reading order.
+fn farthest_of(points: [Point], positions: [Int], segment: Segment) -> Int {
+  positions.max_by(i => (segment.remoteness(points[i].cell()), -points[i].y, -points[i].x))
+    else panic("there are no points")
 }
 
 // Whether a segment lies in the shape, and passes each hole on the same side as the points that it
 // would replace. So a loop still goes around its hole.
 fn keeps_to_shape(shape: Grid, points: [Point], segment: Segment) -> Bool {
-  shortcut = segment.cells()
-  shortcut.all(cell => shape.is_filled(cell.x, cell.y))
-    and not has_hole_between(shape, points.map(point => point.cell()), shortcut)
+  shortcut = segment.cells_within(shape) else return false
+  not has_hole_between(shape, points.map(point => point.cell()), shortcut)
 }
 
 // Whether two ways with the same ends, through neighboring filled cells, enclose an empty cell.
@@ -61,14 +83,4 @@ fn row_crossings(grid: Grid, way: [Cell]) -> List<Int> {
   }
 
   crossings
-}
-
-// Finds the point between two others that's farthest from their segment. Of equally far ones, it's
-// the first in reading order.
-fn farthest_between(points: [Point], first: Int, last: Int) -> Int {
-  segment = Segment { from: points[first].cell(), to: points[last].cell() }
-  inner = points[first + 1..last]
-  farthest = inner.find_max_by(point => (segment.remoteness(point.cell()), -point.y, -point.x))
-    else panic("there's no inner point")
-  first + 1 + farthest
 }

@@ -29,8 +29,28 @@ fn is_in_comb(x: Int, y: Int) -> Bool {
   y % 5 == 0 or x == turn or (y % 5 < 3 and x % 4 == 2 and x < side - 4)
 }
 
+data WrongPoints { shape: Text, points: Int }
+data TooSlow { shape: Text }
+
+fn check_tolerance(name: Str, shape: Grid, expected_points: Int) {
+  for tolerance in [0.5, F64.infinity()] {
+    start = Clock.monotonic()
+    points = centerline.find(shape, tolerance: tolerance).branches.sum(branch => branch.points.size)
+    time = Clock.monotonic() - start
+    Console.print("{name}: {points} points at tolerance {tolerance} in {time}")
+    if points != expected_points { fail WrongPoints { shape: name, points } }
+    if time > 1m { fail TooSlow { shape: name } }
+  }
+}
+
 fn main() {
   check_solid_square()
+  check_tolerance("one row", Grid.filled_by(side * side, 1, (_, _) => true), 2)
+
+  // Each split of a zigzag takes just one turn off its end, and every turn stays.
+  zigzag = Grid.filled_by(side * side + 1, 3, (x, y) => (x % 4 - 2).abs() == y)
+  check_tolerance("zigzag", zigzag, side * side / 2 + 1)
+
   check("thick ring", Grid.filled_by(side, side, is_in_ring), 1.0, 1)
   check("comb", Grid.filled_by(side, side, is_in_comb), F64.infinity(), 1)
   check("one row", Grid.filled_by(side * side, 1, (_, _) => true), 1.0, 1)
