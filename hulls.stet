@@ -7,52 +7,93 @@
 import ./segments { Segment }
 import ./tracing { Point }
 
-const block_size = 32
+const shortest_span = 32
 
-// A binary tree, in which each entry has the positions of one hull's corners. The second half of
-// the list is for the whole blocks of points, and any other entry i joins entries 2i and 2i + 1.
-internal type Hulls { tree: List<List<Int>> }
+// The span doubles from each level to the next.
+internal type Hulls { levels: List<Level> }
 
-internal fn Hulls.of(points: [Point]) -> Hulls {
-  blocks = points.size / block_size
-  var tree = List.filled(2 * blocks, List<Int>())
-  for block in 0..blocks {
-    tree[blocks + block] = corners(points, List.filled_by(block_size, i => block * block_size + i))
+// For each whole stretch of `span` points, where in that stretch its hull's corners are.
+type Level { span: Size, corners: List<List<Int>> }
+  claim every hull in @corners {
+    every i in hull { 0 <= i < @span }
   }
 
-  for i in reverse 1..blocks { tree[i] = corners(points, tree[2 * i] + tree[2 * i + 1]) }
+internal fn Hulls.of(points: [Point]) -> Hulls {
+  var levels = List<Level>(), span = shortest_span
+  while span <= points.size {
+    invariant if levels.last() is some(halves) { span == 2 * halves.span }
 
-  Hulls { tree }
+    var level = Level { span, corners: [] }
+    for stretch in 0..points.size / span {
+      invariant every hull in level.corners {
+        every i in hull { 0 <= i < span }
+      }
+
+      candidates = levels.last()?.corners_of_pair(stretch) else List.filled_by(span, i => i)
+      level.corners.push(corners(points[stretch * span..], candidates))
+    }
+
+    levels.push(level)
+    span *= 2
+  }
+
+  Hulls { levels }
 }
 
 // Returns some of the positions in `start..end`, which include all the corners of their hull.
 internal fn Hulls.outer_points(self, start: Size, end: Size) -> List<Int> {
-  (first_block, end_block) = (start.ceil_div(block_size), end / block_size)
-  if first_block >= end_block { return List.filled_by(end - start, i => start + i) }
+  claim every i in result { start <= i < end }
 
-  var found = List<Int>()
-  for i in start..first_block * block_size { found.push(i) }
-  for i in end_block * block_size..end { found.push(i) }
+  // This works in from both ends, by single points and then by longer and longer stretches.
+  var found = List<Int>(), low = min(start.round_up(shortest_span), end)
+  var high = max(end - end % shortest_span, low)
+  for i in start..low { found.push(i) }
+  for i in high..end { found.push(i) }
+  for level in @levels {
+    invariant start <= low or low == end
+    invariant low <= high <= end
+    invariant every i in found { start <= i < end }
 
-  var low = @tree.size / 2 + first_block, high = @tree.size / 2 + end_block
-  while low < high {
-    if low % 2 == 1 { found.extend(@tree[low]) }
-    if high % 2 == 1 { found.extend(@tree[high - 1]) }
-    (low, high) = ((low + 1) / 2, high / 2)
+    if high - low >= level.span and low / level.span % 2 == 1 {
+      level.add_corners(low, edit found)
+      low += level.span
+    }
+
+    if high - low >= level.span and high / level.span % 2 == 1 {
+      high -= level.span
+      level.add_corners(high, edit found)
+    }
   }
 
   found
 }
 
+// The corners of both halves of a stretch of the next level.
+fn Level.corners_of_pair(self, pair: Int) -> List<Int> {
+  claim every i in result { 0 <= i < 2 * @span }
+
+  @corners[2 * pair] + @corners[2 * pair + 1].map(i => @span + i)
+}
+
+fn Level.add_corners(self, start: Int, edit found: List<Int>) {
+  claim every i in found { (old found).has(i) or start <= i < start + @span }
+
+  for i in @corners[start / @span] { found.push(start + i) }
+}
+
 // Returns those of two or more positions whose points are the corners of their hull, by Andrew's
 // monotone chain.
 fn corners(points: [Point], positions: [Int]) -> List<Int> {
+  claim every i in result { positions.has(i) }
+
   downward = positions.sorted_by(i => (points[i].y, points[i].x))
   one_side(points, downward) + one_side(points, downward.reversed())
 }
 
 // Leaves out the last corner, which is the first of the other side.
 fn one_side(points: [Point], positions: [Int]) -> List<Int> {
+  claim every i in result { positions.has(i) }
+
   var side = List<Int>()
   for next in positions {
     while side is [.., a, b] and not turns_left(points[a], points[b], points[next]) {

@@ -1,18 +1,25 @@
 // Straight segments between the centers of cells.
 
 import ./grid { Cell, Grid }
+import ./simplifying_rules { has_toward, is_within, lies_in, passes_through }
 
 // It's a single point if its ends are the same.
 internal data Segment { from: Cell, to: Cell }
 
 // How far a cell's center is from the nearest point of the segment.
-internal fn Segment.distance_to(self, cell: Cell) -> F64 {
+fn Segment.distance_to(self, cell: Cell) -> F64 {
   // In each case, a distance such as 3 or 0.6 is rounded only once, so it equals a tolerance that's
   // written that way.
   along = @along(cell)
   if along <= 0 { return F64(squared_distance(cell, @from)).sqrt() }
   if along >= @squared_length() { return F64(squared_distance(cell, @to)).sqrt() }
   F64(@across(cell).abs()) / F64(@squared_length()).sqrt()
+}
+
+internal fn Segment.is_near(self, cell: Cell, tolerance: F64) -> Bool {
+  claim result == is_within(cell, @from, @to, tolerance)
+
+  @distance_to(cell) <= tolerance
 }
 
 // A whole number that orders cells by their distance from the segment, so that rounding settles no
@@ -27,10 +34,20 @@ internal fn Segment.remoteness(self, cell: Cell) -> i128 {
 // The cells that the segment passes through, in order, including both ends, or none if one of them
 // is empty. Touching a corner isn't passing through.
 internal fn Segment.cells_within(self, shape: Grid) -> List<Cell>? {
+  claim if result is not none { lies_in(shape, @from, @to) }
+
   (columns, rows) = ((@to.x - @from.x).abs(), (@to.y - @from.y).abs())
   (right, down) = ((@to.x - @from.x).sign(), (@to.y - @from.y).sign())
   var cells = List<Cell>(), x = 0, y = 0
   loop {
+    decreases columns - x + rows - y
+    invariant 0 <= x <= columns and 0 <= y <= rows
+    invariant every offset: Cell {
+      if passes_through(columns, rows, offset) and (offset.x < x or offset.y < y) {
+        has_toward(shape, @from, @to, offset)
+      }
+    }
+
     cell = Cell { x: @from.x + right * x, y: @from.y + down * y }
     if not shape.is_filled(cell.x, cell.y) { return none }
     cells.push(cell)

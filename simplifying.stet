@@ -3,22 +3,45 @@
 import ./grid { Cell, Grid }
 import ./hulls { Hulls }
 import ./segments { Segment }
+import ./simplifying_rules {
+  are_at, may_join, may_keep_just, simplifies, simplifies_branch, simplifies_points,
+}
 import ./tracing { Centerline, Point }
 
 internal fn simplify(edit line: Centerline, shape: Grid, tolerance: F64) {
-  for edit branch in line.branches {
-    branch.points = kept_indexes(branch.points, shape, tolerance).map(i => branch.points[i])
-  }
+  proved require every branch in line.branches { branch.points.size >= 2 }
+  claim simplifies(line, old line, shape, tolerance)
+
+  for edit branch in line.branches { branch.points = kept_points(branch.points, shape, tolerance) }
+}
+
+fn kept_points(points: [Point], shape: Grid, tolerance: F64) -> List<Point> {
+  proved require points.size >= 2
+  claim simplifies_points(result, points, shape, tolerance)
+
+  kept_indexes(points, shape, tolerance).map(i => points[i])
 }
 
 // Returns the positions of the points that stay, in order.
 fn kept_indexes(points: [Point], shape: Grid, tolerance: F64) -> List<Int> {
+  proved require points.size >= 2
+  claim may_keep_just(result, points, shape, tolerance)
+
   hulls = Hulls.of(points)
 
   // `ends` has the last point of each part that's still to do, with the next on top. A zigzag is
   // split once for each of its turns, which would be too deep for recursion.
   var kept: List<Int> = [0], ends: List<Int> = [points.size - 1]
   while ends.last() is some(last) {
+    decreases (points.size - kept[kept.size - 1], ends.last() else 0)
+    invariant kept.size > 0 and kept[0] == 0 and 0 <= kept[kept.size - 1] < points.size
+    invariant (ends.first() else kept[kept.size - 1]) == points.size - 1
+    invariant every i, end in ends {
+      kept[kept.size - 1] < end < points.size and every j in 0..i { end < ends[j] }
+    }
+
+    invariant every i in 1..kept.size { may_join(points, kept[i - 1], kept[i], shape, tolerance) }
+
     first = kept[kept.size - 1]
     if split_between(points, hulls, first, last, shape, tolerance) is some(middle) {
       ends.push(middle)
@@ -40,15 +63,21 @@ fn split_between(
   shape: Grid,
   tolerance: F64,
 ) -> Int? {
+  proved require 0 <= first < last < points.size
+  claim match result {
+    some(middle) => first < middle < last
+    none => may_join(points, first, last, shape, tolerance)
+  }
+
   if last == first + 1 { return none }
   segment = Segment { from: points[first].cell(), to: points[last].cell() }
   farthest = farthest_of(points, hulls.outer_points(first + 1, last), segment)
 
   // The farthest point gives a quick no. The last test is there so that the tolerance is proved to
   // hold without trusting the hulls.
-  can_straighten = segment.distance_to(points[farthest].cell()) <= tolerance
+  can_straighten = segment.is_near(points[farthest].cell(), tolerance)
     and keeps_to_shape(shape, points[first..=last], segment)
-    and points[first + 1..last].all(point => segment.distance_to(point.cell()) <= tolerance)
+    and points[first + 1..last].all(point => segment.is_near(point.cell(), tolerance))
   if can_straighten { none } else { farthest }
 }
 
