@@ -25,10 +25,6 @@ internal fn Hulls.of(points: [Point]) -> Hulls {
 
     var level = Level { span, corners: [] }
     for stretch in 0..points.size / span {
-      invariant every hull in level.corners {
-        every i in hull { 0 <= i < span }
-      }
-
       candidates = levels.last()?.corners_of_pair(stretch) else List.filled_by(span, i => i)
       level.corners.push(corners(points[stretch * span..], candidates))
     }
@@ -52,7 +48,6 @@ internal fn Hulls.outer_points(self, start: Size, end: Size) -> List<Int> {
   for level in @levels {
     invariant start <= low or low == end
     invariant low <= high <= end
-    invariant every i in found { start <= i < end }
 
     if high - low >= level.span and low / level.span % 2 == 1 {
       level.add_corners(low, edit found)

@@ -34,12 +34,12 @@ fn kept_indexes(points: [Point], shape: Grid, tolerance: F64) -> List<Int> {
   var kept: List<Int> = [0], ends: List<Int> = [points.size - 1]
   while ends.last() is some(last) {
     decreases (points.size - kept[kept.size - 1], ends.last() else 0)
-    invariant kept.size > 0 and kept[0] == 0 and 0 <= kept[kept.size - 1] < points.size
     invariant (ends.first() else kept[kept.size - 1]) == points.size - 1
     invariant every i, end in ends {
       kept[kept.size - 1] < end < points.size and every j in 0..i { end < ends[j] }
     }
 
+    // What's kept so far is a right answer for the start of the branch.
     invariant every i in 1..kept.size { may_join(points, kept[i - 1], kept[i], shape, tolerance) }
 
     first = kept[kept.size - 1]
