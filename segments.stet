@@ -56,8 +56,9 @@ internal fn Segment.cells_within(self, shape: Grid) -> List<Cell>? {
   }
 }
 
-// The cell that a segment from (0, 0) to (columns, rows) enters when it leaves (x, y).
-internal fn next_cell(columns: Int, rows: Int, x: Int, y: Int) -> (Int, Int) {
+// The cell that a segment from (0, 0) to (columns, rows) enters when it leaves (x, y). It's inline
+// for the sake of bridging, whose inner loop it is.
+internal inline fn next_cell(columns: Int, rows: Int, x: Int, y: Int) -> (Int, Int) {
   // How far along the segment it next enters a column, and a row, in units of 1 / (2 * columns *
   // rows) of its length. If they're equal, it goes through a corner.
   (next_column, next_row) = ((2 * x + 1) * rows, (2 * y + 1) * columns)
