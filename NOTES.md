@@ -10,6 +10,14 @@
       .#.#.    #.#
       ..#..    .#.
 
+- May a segment clip an empty cell? I took rule 1 strictly, so it may only touch one's corner. The
+  ticket's stroke at 22 degrees became one segment when I drew it 2, 5 or 12 thick. At one cell
+  thick it keeps 132 of its 169 points, and measures 195.2. Letting a segment stray up to half a
+  cell outside the shape would straighten that too.
+- Should segments be kept from crossing each other? They aren't, since neither the ticket nor a rule
+  asks it, and the grid and the graph have the same holes either way. It's rare: I saw segments meet
+  in 3 of 36,000 generated cases at a tolerance of 1000, and in none at 1 or 2.
+
 ## Rules that must always hold
 1. The centerline lies within my shape.
 2. It has exactly as many pieces and holes as my shape, both as a grid and as a graph.

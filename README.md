@@ -46,7 +46,7 @@ length 10.0, widths 1 3 5 5 5 5 5 5 5 5 5
 
 | Call | What it does |
 |-|-|
-| `find(shape, pins = [], whisker_ratio = 1.0)` | Thins and prunes, and returns a `Centerline`. |
+| `find(shape, pins = [], whisker_ratio = 1.0, tolerance = 0.0)` | Thins and prunes, and returns a `Centerline`. A tolerance gives it [fewer points](#fewer-points). |
 | `thin(shape, pins = [])` | Only thins, and returns a `Grid`. |
 | `clean(scan, speck_limit = 0, gap_limit = 0, pinhole_limit = 0, pins = [], marks = [])` | Drops specks, bridges gaps and fills pinholes, and returns a `Cleaned`. |
 | `Grid.filled_by(width, height, (x, y) => …)` | Makes a grid from your own data, such as an image's dark pixels. |
@@ -61,16 +61,16 @@ If one isn't on a filled cell, `find` and `thin` fail with `PinOutsideShape`.
 |-|-|
 | `Centerline` | `nodes` and `branches`, and the same cells as a `grid`. |
 | `Node` | Its `point`, `is_pinned`, and the indexes of its `branches`. Its `kind()` is `:end`, `:junction`, `:dot` (no branches) or `:waypoint` (a pin in mid-line, or the start of a plain ring). |
-| `Branch` | The indexes of its nodes, `from` and `to`, its `points` from one to the other, a cell apart, and their `length()`. |
+| `Branch` | The indexes of its nodes, `from` and `to`, its `points` from one to the other, a cell apart unless you gave a tolerance, and their `length()`. |
 | `Point` | `x`, `y`, and the `clearance` from its center to that of the shape's nearest empty cell. Its `width()` is `2 * clearance - 1`. |
 
 A line lies on cells, so where a shape is an even number of cells thick, it's half a cell off the
 middle and its width is one too few.
 
-A piece's centerline depends only on that piece's cells, its own pins and the ratio. Other pieces,
-their pins, the grid's size and the piece's place in it make no difference to `thin` or `find`, even
-if it lies in another piece's hole. Only the numbering of nodes and branches may differ. A mirrored
-or turned copy needn't match.
+A piece's centerline depends only on that piece's cells, its own pins, the ratio and the tolerance.
+Other pieces, their pins, the grid's size and the piece's place in it make no difference to `thin`
+or `find`, even if it lies in another piece's hole. Only the numbering of nodes and branches may
+differ. A mirrored or turned copy needn't match.
 
 ## Pruning
 
@@ -93,6 +93,51 @@ stop short of a slanted corner.
 Raise the ratio for ragged shapes. At 0 nothing is pruned. At infinity, every side branch goes
 that doesn't lead to a loop or a pin, and a piece that has neither keeps its longest path, less any
 hooks.
+
+## Fewer points
+
+With a point for every cell, a slanted branch draws as a staircase and measures too long. Give
+`find` a `tolerance`, in cells, to straighten it:
+
+```stet
+import shapes/centerline { Cell, Grid }
+
+fn main() {
+  shape = Grid.filled_by(9, 5, (_, _) => true)
+  pins = [Cell { x: 0, y: 0 }, Cell { x: 8, y: 4 }]
+  for tolerance in [0.0, 0.5, 1.0] {
+    branch = centerline.find(shape, pins, tolerance: tolerance).branches[0]
+    places = branch.points.map(point => "({point.x}, {point.y})").join(" ")
+    Console.print("length {branch.length().to_fixed(3)}: {places}")
+  }
+}
+```
+
+```text
+length 9.657: (0, 0) (1, 1) (2, 2) (3, 2) (4, 2) (5, 2) (6, 2) (7, 3) (8, 4)
+length 9.657: (0, 0) (2, 2) (6, 2) (8, 4)
+length 8.944: (0, 0) (8, 4)
+```
+
+**The widths between the kept points are left out.** The last branch above has two widths of 1,
+though the shape is 5 wide between them. For a branch's least, greatest or mean width, use a
+tolerance of 0, which is the default and keeps every point.
+
+A tolerance may be fractional or infinite, and applies to each branch after pruning. Take the
+segment between the branch's first and last points, and find the inner point that's farthest from
+it, or the first in reading order of equally far ones. That point stays, and the two parts are
+treated likewise, if any of these is so:
+
+- It's farther than the tolerance.
+- The segment passes through an empty cell. Touching a corner isn't passing through.
+- There's a hole between the segment and the points that it would replace.
+
+Otherwise the inner points go. So at any tolerance a line stays in the shape, and a loop goes around
+its hole. A slanted stroke that's just one cell thick has no room for a straight line, and may keep
+most of its points.
+
+The grid, the nodes and which branches join them don't change. Segments aren't kept clear of each
+other, so at a large tolerance two may cross where there's no junction.
 
 ## Cleaning a scan
 
@@ -170,7 +215,8 @@ So a pin may be in a gap or a pinhole.
 ## Speed
 
 On one core, `find` takes 2 to 3 seconds for 4096 by 4096 cells of solid or winding shapes. Random
-static of that size, which has five million branches, takes 13 to 23 seconds and 3 GB.
+static of that size, which has five million branches, takes 13 to 23 seconds and 3 GB. A tolerance
+adds little to either, and up to 3 seconds for a grid full of zigzags.
 
 With a gap limit of 5, `clean` takes under a second for a dirty river of that size, and up to 9
 seconds and 1.1 GB for static or fine patterns. Its time grows at least with the square of the gap
@@ -178,8 +224,9 @@ limit.
 
 ## What's proved
 
-For every shape, set of pins and ratio, `thin` and `find` don't run forever, and they fail just when
-a pin isn't on the shape. The rest is about calls that return, so it doesn't rule out a panic.
+For every shape, set of pins, ratio and tolerance, `thin` and `find` don't run forever, and they
+fail just when a pin isn't on the shape. The rest is about calls that return, so it doesn't rule out
+a panic.
 
 The grid that `thin` or `find` returns:
 
@@ -190,13 +237,25 @@ The grid that `thin` or `find` returns:
 
 The graph that `find` returns:
 
-- Each of the grid's cells is one node, or one inner point of one branch, and there are no others.
-- Each branch runs from its `from` node to its `to` node, by steps to neighboring cells. Each node
-  lists just the branches that stop at it.
+- At a tolerance of 0, each of the grid's cells is one node, or one inner point of one branch, there
+  are no other points, and a branch goes by steps to neighboring cells.
+- Each branch runs from its `from` node to its `to` node. Each node lists just the branches that
+  stop at it.
 - It has exactly as many pieces as the shape. Its holes are only tested.
 - Each pin is a node, and just those nodes are `is_pinned`.
 - Each point's clearance is the distance to the shape's nearest empty cell. It's the `F64` square
   root of the exact squared distance.
+
+With a tolerance, compared with the same call without one:
+
+- The grid, the nodes, and which branches join them are the same.
+- The points that stay are the branch's own, in order and with their clearances, and include its
+  first and last.
+- Each dropped point is within the tolerance of the segment that replaced it. That distance is an
+  `F64`, worked out from exact whole numbers.
+- A segment that replaced any points passes through filled cells only.
+
+That would still hold if no point were dropped.
 
 `clean` doesn't run forever either. Of its calls that don't panic:
 
@@ -231,6 +290,9 @@ ends, or none.
 - That a piece gets the same centerline anywhere. Each piece of a generated shape is compared with
   itself alone, in a grid that just fits it.
 - That a stretch of exactly the least length isn't short.
+- Which points a tolerance keeps, and that a branch passes each hole on the same side as before.
+  They're compared with a plain version in exact fractions, on every grid of 4 by 3 and on generated
+  shapes. That also checks the formula for a distance, which the claim has in common with the code.
 - That `clean` finds every speck, and fills just the gaps and pinholes, and the order of its report.
   It's compared with a plain version, on every grid of 4 by 3 and on generated scans. Those also
   check that a second cleaning changes nothing, and that a gap limit of 0 joins no pieces and makes
