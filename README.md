@@ -224,43 +224,46 @@ limit.
 
 ## What's proved
 
-For every shape, set of pins, ratio and tolerance, `thin` and `find` don't run forever, and they
-fail just when a pin isn't on the shape. The rest is about calls that return, so it doesn't rule out
-a panic.
+These hold for every input, in any call that doesn't panic. That calls don't panic is only tested.
+
+`thin`, `find` and `clean` never run forever. `thin` and `find` fail if a pin isn't on the shape,
+and for no other reason.
 
 The grid that `thin` or `find` returns:
 
 - It lies within the shape, and has every pin.
-- It has exactly as many pieces and holes as the shape. The claim counts them from which cells
-  touch, and doesn't rely on the test that the code uses.
+- It has exactly as many pieces and holes as the shape.
 - Thinning it again, with the same pins, changes nothing.
+
+Where its lines run, and how far, is only tested. For a shape of one piece with no hole or pin, a
+single dot would meet these rules.
 
 The graph that `find` returns:
 
-- At a tolerance of 0, each of the grid's cells is one node, or one inner point of one branch, there
-  are no other points, and a branch goes by steps to neighboring cells.
+- At a tolerance of 0, it draws exactly the grid. Each filled cell appears once, as a node or inside
+  one branch, and a branch steps from each cell to a neighbor.
 - Each branch runs from its `from` node to its `to` node. Each node lists just the branches that
   stop at it.
-- It has exactly as many pieces as the shape. Its holes are only tested.
-- Each pin is a node, and just those nodes are `is_pinned`.
-- Each point's clearance is the distance to the shape's nearest empty cell. It's the `F64` square
-  root of the exact squared distance.
+- It has exactly as many pieces as the shape. That it has a loop for each hole is only tested.
+- Each pin is a node, and no other node is `is_pinned`.
+- Each point's clearance is the distance to the shape's nearest empty cell, rounded to an `F64`.
 
 With a tolerance, compared with the same call without one:
 
 - The grid, the nodes, and which branches join them are the same.
 - The points that stay are the branch's own, in order and with their clearances, and include its
   first and last.
-- Each dropped point is within the tolerance of the segment that replaced it. That distance is an
-  `F64`, worked out from exact whole numbers.
-- A segment that replaced any points passes through filled cells only.
+- Each dropped point is within the tolerance of the segment that replaced it, apart from `F64`
+  rounding.
+- That segment passes through no empty cell of the shape.
 
-That would still hold if no point were dropped.
+That any points are dropped, and that a loop still goes around its hole, are only tested. Nothing
+keeps two segments from crossing, so a drawing of them may have a loop that the graph doesn't.
 
-`clean` doesn't run forever either. Of its calls that don't panic:
+For `clean`:
 
-- It fails for a mark just when one is filled or outside the grid, and names the first. Otherwise it
-  can only fail for a pin that wasn't filled in the scan.
+- It fails if a mark is filled or outside the grid, and names the first such mark. Otherwise it can
+  only fail for a pin that wasn't filled in the scan.
 - The cleaned grid has the scan's size, every pin is filled in it, and every mark is empty.
 - The report has every change: the cleaned grid is the scan less the specks, plus the bridges and
   the pinholes.
@@ -269,18 +272,19 @@ That would still hold if no point were dropped.
 - No reported pinhole has more cells than the pinhole limit, and a gap limit of 0 reports no
   bridges.
 
-That would still hold if it cleaned nothing, or filled the wrong unmarked cells.
+That it finds every speck, gap and pinhole, and fills nothing else, is only tested.
 
 ## What's checked on every call
 
-Pruning takes only dead ends. Choosing what to cut isn't proved, so the code checks each cell as it
-cuts it, and panics unless that's the unpinned last cell of a line. What's left is then thinned
-again, which can take the corner that a whisker hung from.
+Pruning cuts only dead ends. The code checks each cell as it cuts it, and panics unless that cell
+ends a line and isn't a pin. What's left is then thinned again, which can take the corner or the
+small clump that a whisker hung from.
 
-The proofs about `find` rest on that check. With it, `find`'s grid is proved to lie within `thin`'s,
-and no cell that it lacks lay between two holes, or a hole and the outside, or was the only way
-between two cells that stay, such as two pins. That would still hold if pruning took too many dead
-ends, or none.
+The proofs about `find` rest on that check. With it, these are proved too:
+
+- Pruning adds no cell to the grid that `thin` returns.
+- It takes no cell that parts a hole from another hole, or from the outside.
+- It takes no cell that was the only way between two that stay, such as two pins.
 
 ## What's only tested
 
@@ -300,10 +304,8 @@ ends, or none.
 - That a pin may be in a gap or a pinhole, and which pin a failure of `clean` names.
 - Which ends are hooks, and the default ratio.
 - That the graph has a loop for each hole, on every grid of 4 by 4 and on generated shapes.
-- That lines run down the middle of strokes and tapers, for their whole length. A dot would meet
-  every claim about a shape that has no hole or pin.
-- That `find` changes nothing in its own result.
+- That lines run down the middle of strokes and tapers, for their whole length.
+- That calling `find` on a centerline's grid gives that grid again.
 - `width()`, `length()` and `kind()`, and making, parsing and printing a `Grid`.
 - What counts as thin, which the claims share with the code. Its two parts, whether a cell holds
   something together and whether it ends a line, are tried on all 256 neighborhoods.
-- That calls don't panic.
