@@ -1,6 +1,7 @@
 // Where the line to a pin runs.
 
 import centerline { Cell, Grid, Point, find }
+import ../samples
 import ../simplifying_model { Fraction, squared_distance_to_segment }
 
 fn is_within(cell: Cell, distance: Int, from: Cell, to: Cell) -> Bool {
@@ -38,4 +39,11 @@ test "so does that of one with round ends" {
   (from, to) = (Cell { x: 14, y: 41 }, Cell { x: 306, y: 159 })
   expect_line_down_middle(bar, from, to)
   expect_one_segment(bar, from, to, 314.9)
+}
+
+test "the line of any straight stroke runs down its middle, between the pins at its ends" (
+  seed: u64,
+) {
+  bar = samples.bar(seed, most_width: each(20.0, 100.0))
+  expect_line_down_middle(bar.grid, bar.from, bar.to)
 }
