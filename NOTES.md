@@ -37,6 +37,7 @@
 14. The points that stay are the branch's own, in order and with their clearances, and include its
     first and last.
 15. The grid, the nodes, and which branches join them are the same at any tolerance.
+16. The line between pins at the middles of a straight stroke's ends runs down its middle.
 
 ## Other rules that a user would notice
 - Filled cells join at corners, and empty ones don't. So a diagonal stroke is one piece, and a
@@ -51,6 +52,10 @@
 - A line may have a kink of one cell where a whisker was. It isn't smoothed, since pruning adds no
   cells.
 - A dead end that passes through a pin is kept beyond the pin too, apart from a hook or side twigs.
+- A pin on the edge of a stroke that's up to about 20 wide stands for that end of it. So even `thin`
+  leaves no whiskers to the corners beside the pin. In a stroke that's under 5 wide, a twig of a
+  cell or two may stay there.
+- A pin on a line may move that line a little, where the shape widens faster than a taper does.
 - A line's end is a hook if it loses over half a cell of clearance for each cell of its length. A
   line into a corner of 60 degrees or less doesn't, so it's a taper and isn't trimmed.
 - That limit of 60 degrees is soft, with no margin. It's only sharp for a corner that's centered on

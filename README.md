@@ -64,6 +64,9 @@ If one isn't on a filled cell, `find` and `thin` fail with `PinOutsideShape`.
 | `Branch` | The indexes of its nodes, `from` and `to`, its `points` from one to the other, a cell apart unless you gave a tolerance, and their `length()`. |
 | `Point` | `x`, `y`, and the `clearance` from its center to that of the shape's nearest empty cell. Its `width()` is `2 * clearance - 1`. |
 
+The line from a pin runs straight in to the shape's middle. So with a pin at the middle of each end
+of a straight stroke, its line stays within 3 cells of the straight line between them.
+
 A line lies on cells, so where a shape is an even number of cells thick, it's half a cell off the
 middle and its width is one too few.
 
@@ -304,7 +307,8 @@ The proofs about `find` rest on that check. With it, these are proved too:
 - That a pin may be in a gap or a pinhole, and which pin a failure of `clean` names.
 - Which ends are hooks, and the default ratio.
 - That the graph has a loop for each hole, on every grid of 4 by 4 and on generated shapes.
-- That lines run down the middle of strokes and tapers, for their whole length.
+- That lines run down the middle of strokes and tapers, for their whole length. That includes the
+  line between the pins at a straight stroke's ends, on generated strokes of up to 100 wide.
 - That calling `find` on a centerline's grid gives that grid again.
 - `width()`, `length()` and `kind()`, and making, parsing and printing a `Grid`.
 - What counts as thin, which the claims share with the code. Its two parts, whether a cell holds

@@ -9,6 +9,7 @@ import ./cleaning_rules { are_whole_pieces, is_misplaced, reports_every_change }
 import ./clearance
 import ./graph_rules { draws_its_grid, is_measured, is_on, marks_pins, spot, takes_clearances_from }
 import ./grid
+import ./leads
 import ./pruning
 import ./simplifying
 import ./thinning
@@ -165,7 +166,7 @@ pub fn clean(
 }
 
 fn peeled(shape: Grid, pinned: Grid, squared_clearances: [Int]) -> Grid {
-  var lines = shape
+  var lines = leads.peel_around(shape, pinned, squared_clearances)
   thinning.peel(edit lines, pinned, squared_clearances)
   lines
 }

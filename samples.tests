@@ -185,7 +185,7 @@ pub fn fork(seed: u64) -> Grid {
 }
 
 // A straight stroke with a pin at the middle of each end.
-pub data Bar { grid: Grid, from: Cell, to: Cell }
+pub data Bar { grid: Grid, width: F64, from: Cell, to: Cell }
 
 // It's up to `most_width` wide and at least as long, and its ends are flat or round. It lies at any
 // angle, though often close to a row, a column or a diagonal, where its edges have few steps.
@@ -198,13 +198,13 @@ pub fn bar(seed: u64, most_width: F64) -> Bar {
   (cos, sin) = (angle.cos(), angle.sin())
   is_round = rng.below(2) == 0
 
-  (width, height) = (
+  (columns, rows) = (
     2.0 * (half_length * cos.abs() + radius * sin.abs()) + 3.0,
     2.0 * (half_length * sin.abs() + radius * cos.abs()) + 3.0,
   )
 
-  middle = (width / 2.0 - rng.float(), height / 2.0 - rng.float())
-  grid = Grid.filled_by(whole(width), whole(height), (x, y) => {
+  middle = (columns / 2.0 - rng.float(), rows / 2.0 - rng.float())
+  grid = Grid.filled_by(whole(columns), whole(rows), (x, y) => {
     (dx, dy) = (F64(x) - middle.0, F64(y) - middle.1)
     (beyond, across) = ((dx * cos + dy * sin).abs() - half_length, (dy * cos - dx * sin).abs())
     if is_round {
@@ -218,7 +218,7 @@ pub fn bar(seed: u64, most_width: F64) -> Bar {
     nearest_filled(grid, middle.0 + along * cos, middle.1 + along * sin)
   }) else panic("a bar has two ends")
 
-  Bar { grid, from, to }
+  Bar { grid, width: 2.0 * radius, from, to }
 }
 
 fn whole(number: F64) -> Int { number.round().to_int() else panic("it's finite") }
@@ -226,7 +226,7 @@ fn whole(number: F64) -> Int { number.round().to_int() else panic("it's finite")
 fn nearest_filled(grid: Grid, x: F64, y: F64) -> Cell {
   near = Cell { x: whole(x), y: whole(y) }
   (model.around(near) + [near])
-    .filter(cell => grid.is_filled(cell.x, cell.y))
-    .min_by(cell => (F64(cell.x) - x).hypot(F64(cell.y) - y))
+      .filter(cell => grid.is_filled(cell.x, cell.y))
+      .min_by(cell => (F64(cell.x) - x).hypot(F64(cell.y) - y))
     else panic("the place is on the shape's edge")
 }

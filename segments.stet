@@ -66,7 +66,7 @@ internal inline fn next_cell(columns: Int, rows: Int, x: Int, y: Int) -> (Int, I
 }
 
 // How far a cell is along the segment, times the segment's length.
-fn Segment.along(self, cell: Cell) -> Int {
+internal fn Segment.along(self, cell: Cell) -> Int {
   (cell.x - @from.x) * (@to.x - @from.x) + (cell.y - @from.y) * (@to.y - @from.y)
 }
 
@@ -74,6 +74,8 @@ fn Segment.along(self, cell: Cell) -> Int {
 internal fn Segment.across(self, cell: Cell) -> Int {
   (cell.x - @from.x) * (@to.y - @from.y) - (cell.y - @from.y) * (@to.x - @from.x)
 }
+
+internal fn Segment.length(self) -> F64 { F64(@squared_length()).sqrt() }
 
 fn Segment.squared_length(self) -> Int { squared_distance(@from, @to) }
 

@@ -1,6 +1,6 @@
 // Runs shapes of a million cells, in the forms that would show a slow or deep algorithm.
 
-import centerline { Grid }
+import centerline { Cell, Grid }
 
 const side = 1000
 
@@ -21,7 +21,9 @@ fn check_solid_square() {
   if clearances != [F64(side / 2 + 1)] { fail WrongClearance { clearances } }
 }
 
-fn is_in_ring(x: Int, y: Int) -> Bool { 100.0 < F64(x - 500).hypot(F64(y - 500)) < 490.0 }
+fn from_middle(x: Int, y: Int) -> F64 { F64(x - 500).hypot(F64(y - 500)) }
+
+fn is_in_ring(x: Int, y: Int) -> Bool { 100.0 < from_middle(x, y) < 490.0 }
 
 // One line that winds over the whole grid, with a tooth at every fourth cell.
 fn is_in_comb(x: Int, y: Int) -> Bool {
@@ -43,8 +45,27 @@ fn check_tolerance(name: Str, shape: Grid, expected_points: Int) {
   }
 }
 
+data LostPin { pins: Text }
+
+// Most pins are far from the middle of a disk, and would each like a line of their own to there.
+fn check_pins(name: Str, is_pinned: fn(Int, Int) -> Bool) {
+  disk = Grid.filled_by(side, side, (x, y) => from_middle(x, y) < 490.0)
+  pins = List
+    .filled_by(side * side, i => Cell { x: i % side, y: i / side })
+    .filter(cell => disk.is_filled(cell.x, cell.y) and is_pinned(cell.x, cell.y))
+  start = Clock.monotonic()
+  line = centerline.find(disk, pins)
+  time = Clock.monotonic() - start
+  Console.print("{name}: {pins.size} pins in {time}")
+  if line.nodes.count(node => node.is_pinned) != pins.size { fail LostPin { pins: name } }
+  if time > 1m { fail TooSlow { shape: name } }
+}
+
 fn main() {
   check_solid_square()
+  check_pins("every cell", (_, _) => true)
+  check_pins("scattered cells", (x, y) => (7 * x + 3 * y) % 23 == 0)
+  check_pins("the rim", (x, y) => from_middle(x, y) > 489.0 and x % 2 == 0)
   check_tolerance("one row", Grid.filled_by(side * side, 1, (_, _) => true), 2)
 
   // Each split of a zigzag takes just one turn off its end, and every turn stays.

@@ -1,23 +1,23 @@
 // Where the line to a pin runs.
 
-import centerline { Cell, Grid, Point, find }
-import ../samples
+import centerline { Cell, Centerline, Grid, Point, find }
+import ../samples { Bar }
 import ../simplifying_model { Fraction, squared_distance_to_segment }
 
 fn is_within(cell: Cell, distance: Int, from: Cell, to: Cell) -> Bool {
   not squared_distance_to_segment(cell, from, to).exceeds(Fraction { top: distance * distance })
 }
 
-fn expect_line_down_middle(stroke: Grid, from: Cell, to: Cell) {
-  line = find(stroke, [from, to])
-  expect line.branches.size == 1
-  expect line.branches[0].points.map(Point.cell).filter(cell => not is_within(cell, 3, from, to))
-    == []
+fn expect_line_down_middle(line: Centerline, from: Cell, to: Cell) {
+  cells = line.branches.flat_map(branch => branch.points.map(Point.cell))
+  expect cells.filter(cell => not is_within(cell, 3, from, to)) == []
 }
 
 fn expect_one_segment(stroke: Grid, from: Cell, to: Cell, length: F64) {
-  branch = find(stroke, [from, to], tolerance: 3.0).branches[0]
-  expect branch.points.map(Point.cell) == [from, to] and branch.length().round_to(1) == length
+  expect_line_down_middle(find(stroke, [from, to]), from, to)
+  branches = find(stroke, [from, to], tolerance: 3.0).branches
+  expect branches.map(branch => branch.points.map(Point.cell)) == [[from, to]]
+  expect branches[0].length().round_to(1) == length
 }
 
 test "the line of a slanted bar with flat ends runs straight from pin to pin" {
@@ -27,7 +27,6 @@ test "the line of a slanted bar with flat ends runs straight from pin to pin" {
   })
 
   (from, to) = (Cell { x: 50, y: 50 }, Cell { x: 450, y: 120 })
-  expect_line_down_middle(bar, from, to)
   expect_one_segment(bar, from, to, 406.1)
 }
 
@@ -37,13 +36,35 @@ test "so does that of one with round ends" {
   })
 
   (from, to) = (Cell { x: 14, y: 41 }, Cell { x: 306, y: 159 })
-  expect_line_down_middle(bar, from, to)
   expect_one_segment(bar, from, to, 314.9)
 }
 
 test "the line of any straight stroke runs down its middle, between the pins at its ends" (
   seed: u64,
 ) {
-  bar = samples.bar(seed, most_width: each(20.0, 100.0))
-  expect_line_down_middle(bar.grid, bar.from, bar.to)
+  expect_line_down_bar(samples.bar(seed, most_width: each(20.0, 100.0)))
+}
+
+test "so does that of a narrow one, whose corners are near its pins" {
+  for seed in 0..500 {
+    expect_line_down_bar(samples.bar(u64(seed), most_width: 16.0))
+  }
+}
+
+fn expect_line_down_bar(bar: Bar) {
+  line = find(bar.grid, [bar.from, bar.to])
+  expect_line_down_middle(line, bar.from, bar.to)
+
+  // In a thinner stroke, a twig to a corner is as long as the stroke is wide.
+  expect line.branches.size == 1 or bar.width < 5.0
+}
+
+test "the line to a pin on a slanted bank runs straight across to the middle" {
+  river = Grid.filled_by(401, 181, (x, y) => (40 * (y - 90) - 7 * (x - 200)).abs() <= 2030)
+  pin = Cell { x: 209, y: 41 }
+  way = find(river, [pin], tolerance: 3.0).branches[0]
+
+  // The river is 100 wide.
+  expect way.points.size == 2 and way.points[0].cell() == pin
+  expect 48.0 <= way.length() <= 52.0
 }
