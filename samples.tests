@@ -4,6 +4,7 @@ import math { tau }
 import random
 import ./grid { Cell, Grid }
 import ./model
+import ./tracing { Centerline }
 
 // Static, from sparse to nearly solid. It has every kind of awkward neighborhood.
 pub fn noise(seed: u64) -> Grid {
@@ -229,4 +230,12 @@ fn nearest_filled(grid: Grid, x: F64, y: F64) -> Cell {
       .filter(cell => grid.is_filled(cell.x, cell.y))
       .min_by(cell => (F64(cell.x) - x).hypot(F64(cell.y) - y))
     else panic("the place is on the shape's edge")
+}
+
+// Says where each of a line's branches starts and stops.
+pub fn ways(line: Centerline) -> List<Text> {
+  line.branches.map(branch => {
+    (from, to) = (line.nodes[branch.from].point, line.nodes[branch.to].point)
+    "({from.x}, {from.y}) to ({to.x}, {to.y})"
+  })
 }

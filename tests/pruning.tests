@@ -1,7 +1,7 @@
 import centerline { Cell, Centerline, Grid, WhiskerRatio, find, thin }
 import random
 import ../model
-import ../samples { Sample, Stroke }
+import ../samples { Sample, Stroke, ways }
 
 fn ends(line: Centerline) -> List<Cell> {
   line.nodes.filter(node => node.kind() == :end).map(node => node.point.cell())
@@ -321,4 +321,12 @@ test "a shape that's the same at both ends loses the short fork at both" {
 
   expect ends(find(shape, whisker_ratio: 0.0)).size == 4
   expect find(shape).nodes.count(node => node.kind() == :junction) == 0
+}
+
+test "a branch of exactly the least length stays at a ratio that an F64 can't hold" {
+  // The stem is 55 long, and the bar is 25 wide.
+  shape = Grid.filled_by(201, 73, (x, y) => y >= 48 or 100 <= x <= 108)
+  expect ways(find(shape, whisker_ratio: 2.2))
+    == ["(104, 4) to (104, 59)", "(104, 59) to (12, 60)", "(104, 59) to (188, 60)"]
+  expect ways(find(shape, whisker_ratio: 2.21)) == ["(12, 60) to (188, 60)"]
 }
