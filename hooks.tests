@@ -1,4 +1,5 @@
 import ./grid { Grid }
+import ./samples
 import ./tracing { Branch, Node }
 
 // Returns the columns that are cut from a level line with these clearances and two loose ends.
@@ -28,6 +29,18 @@ test "a hook of exactly the least length stays" {
   clearances = [1.0, 1.0, 2.0, 3.0, 4.5, 4.5, 4.6]
   expect columns_cut(clearances, 0.5) == []
   expect columns_cut(clearances, 0.501) == [0, 1, 2, 3]
+}
+
+test "it does at any ratio of a few decimal places" {
+  // A longer end would rise too slowly to be a hook.
+  for tie in samples.ties().filter(tie => tie.length < tie.width - 1) {
+    clearances = List.filled_by(tie.length + 1, x => {
+      1.0 + (tie.clearance() - 1.0) * F64(x) / F64(tie.length)
+    })
+
+    expect columns_cut(clearances, tie.ratio) == []
+    expect columns_cut(clearances, tie.ratio + 1e-9).size == tie.length
+  }
 }
 
 test "hooks at both ends go from their tips inward, and leave the cell between them" {

@@ -154,3 +154,12 @@ test "the whiskers of a fork with equal prongs are cut, and nothing else" (
 ) {
   expect_just_whiskers_are_cut(samples.fork(seed), pin_seed)
 }
+
+test "a whisker is short just if it's under the limit, at any ratio of a few decimal places" {
+  for tie in samples.ties() {
+    (reach, base) =
+      (Steps { straight: tie.length }, Point { x: 0, y: 0, clearance: tie.clearance() })
+    expect not is_short(reach, base, tie.ratio)
+    expect is_short(reach, base, tie.ratio + 1e-9)
+  }
+}
