@@ -84,7 +84,7 @@ junction, or if it's a twig of a stretch that's so short. Whiskers go shortest f
 junction is a plain line. Then, where a line's end swerves out to a corner of the shape, that hook
 is trimmed if it's as short. Last, any dead end that this has made into a whisker goes too. So a
 pointed branch of up to about two widths can go. A pin or a lower ratio keeps it. A stretch that's
-exactly as long as the limit isn't short.
+exactly as long as the limit isn't short, even at a ratio such as 2.2 that an `F64` has to round.
 
 When whiskers at one junction are exactly as long and not all can go, those whose farthest tips come
 first in reading order stay: the top row first, and then left to right. If a whisker has several
@@ -296,7 +296,7 @@ The proofs about `find` rest on that check. With it, these are proved too:
   whole result, long branches stay, and nothing that's pruned is far from what's left.
 - That a piece gets the same centerline anywhere. Each piece of a generated shape is compared with
   itself alone, in a grid that just fits it.
-- That a stretch of exactly the least length isn't short.
+- That a stretch of exactly the least length isn't short, at ratios of up to three decimal places.
 - Which points a tolerance keeps, and that a branch passes each hole on the same side as before.
   They're compared with a plain version in exact fractions, on every grid of 4 by 3 and on generated
   shapes. That also checks the formula for a distance, which the claim has in common with the code.

@@ -35,5 +35,5 @@ fn hook_size(points: [Point], ratio: F64) -> Int {
     if excess > best_excess { (root, root_length, best_excess) = (i, length, excess) }
   }
 
-  if root_length < ratio * points[root].width() { root } else { 0 }
+  if tracing.is_under(root_length, ratio, points[root].width()) { root } else { 0 }
 }

@@ -113,7 +113,9 @@ fn has_short_end(line: Centerline, dead_end: DeadEnd, ratio: F64) -> Bool {
   false
 }
 
-fn is_short(reach: Steps, from: Point, ratio: F64) -> Bool { reach.length() < ratio * from.width() }
+fn is_short(reach: Steps, from: Point, ratio: F64) -> Bool {
+  tracing.is_under(reach.length(), ratio, from.width())
+}
 
 // Whatever chose the points, each can only go as the unpinned last cell of a line.
 fn remove_loose_ends(edit grid: Grid, pins: Grid, points: [Point]) {

@@ -97,6 +97,10 @@ internal fn Steps.without_step(self, from: Point, to: Point) -> Steps {
 
 internal fn Steps.length(self) -> F64 { F64(@straight) + F64(@diagonal) * 2.0.sqrt() }
 
+// Whether a length is less than so many widths. This divides, because a quotient of exactly 2.2
+// rounds just as a caller's 2.2 did, where their 2.2 times 25 is over 55.
+internal fn is_under(length: F64, ratio: F64, width: F64) -> Bool { length / width < ratio }
+
 // Makes a node of each pin, and of each cell that hasn't exactly two links, and follows the links
 // between them.
 internal fn trace(take lines: Grid, pins: Grid, squared_clearances: [Int]) -> Centerline {
