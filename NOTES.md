@@ -1,6 +1,9 @@
 # Notes
 
 ## Open questions
+- Should a slender river keep a side stream that's several of its own widths long, but isn't
+  slender? Where the whole river is short for its lake, that stream is a twig of a short stretch.
+  The ticket says that all else is pruned as before, so it goes.
 - May a tolerance take a line out of the shape, or flatten a loop? The ticket's steps alone would do
   both, against rules 1 and 2, which it doesn't name. At a tolerance of 4, the V below would become
   one segment across its empty top row, and the ring would become one point twice, of length 0. I
@@ -26,6 +29,8 @@
 5. Thinning a grid that's already thinned changes nothing.
 6. The clearance at each point is the true distance to the nearest empty cell.
 7. At the default ratio, no stretch of my shape that's several widths long is left without a line.
+   Where it joins wider water, its own width counts: pruning never takes a slender run of line,
+   which is one that's at least ten times as long as the greatest width along it, times the ratio.
 8. A piece gets the same centerline wherever I put it, and whatever else is in the grid.
 9. Of equal whiskers that can't all go, the first in reading order stay.
 10. Cleaning empties only specks, and fills only gaps and pinholes. It never splits a piece, loses a
@@ -44,6 +49,9 @@
   diamond outline has a hole.
 - Short means under one width at the junction, times the ratio. A stretch that's exactly that long
   isn't short, wherever it's measured from.
+- A whisker that stays for a slender run doesn't make a longer one at its junction go in its place.
+  A shorter one goes, as may the last stretch of a wide river beyond a creek.
+- The run of a twig is measured to its junction, and may go on down a twig that's been cut there.
 - A spare corner goes with its whisker, as may a solid clump around it, and the line cuts the
   corner. Otherwise the centerline would change when it's thinned again.
 - If the middle of a piece's longest path is exactly at a junction, the branch that leads both ways

@@ -86,6 +86,12 @@ is trimmed if it's as short. Last, any dead end that this has made into a whiske
 pointed branch of up to about two widths can go. A pin or a lower ratio keeps it. A stretch that's
 exactly as long as the limit isn't short, even at a ratio such as 2.2 that an `F64` has to round.
 
+**A slender run of line is never pruned,** however wide the water that it joins. A run is slender if
+it's at least ten times as long as the greatest width along it, times the ratio. So by default a
+creek that's 3 wide keeps its line if that has a run of 30, and one of 29 may go. Nothing is cut, as
+a whisker or a hook, if what would go includes such a run, counting what has gone already. A run may
+pass through junctions. Its own short whiskers and hook still go.
+
 When whiskers at one junction are exactly as long and not all can go, those whose farthest tips come
 first in reading order stay: the top row first, and then left to right. If a whisker has several
 farthest tips, the first of them counts. So the line of a T with short, equal arms turns left.
@@ -292,8 +298,8 @@ The proofs about `find` rest on that check. With it, these are proved too:
 ## What's only tested
 
 - Which dead ends are cut, and which of equal whiskers stay. One round of cuts is compared with a
-  plain search, on small shapes, long trees, blobs with roots and forks with equal prongs. In the
-  whole result, long branches stay, and nothing that's pruned is far from what's left.
+  plain search, on small shapes, long trees, blobs with roots, lakes and forks with equal prongs. In
+  the whole result, long branches stay, and nothing that's pruned is far from what's left.
 - That a piece gets the same centerline anywhere. Each piece of a generated shape is compared with
   itself alone, in a grid that just fits it.
 - That a stretch of exactly the least length isn't short, at ratios of up to three decimal places.
@@ -305,6 +311,8 @@ The proofs about `find` rest on that check. With it, these are proved too:
   check that a second cleaning changes nothing, and that a gap limit of 0 joins no pieces and makes
   no holes.
 - That a pin may be in a gap or a pinhole, and which pin a failure of `clean` names.
+- That no slender run is pruned. A plain search looks for one in all that was taken from generated
+  lakes and rivers with creeks.
 - Which ends are hooks, and the default ratio.
 - That the graph has a loop for each hole, on every grid of 4 by 4 and on generated shapes.
 - That lines run down the middle of strokes and tapers, for their whole length. That includes the

@@ -1,6 +1,6 @@
 // Finds the branches that lead nowhere: to no loop and to no pin.
 
-import ./tracing { Centerline, Steps }
+import ./tracing { Centerline, Point, Steps }
 
 // A branch that hangs from the node `base`. Beyond its other node, `outer`, there are only more
 // dead ends. Its reach is the steps of the way from its base to the farthest tip.
@@ -23,6 +23,11 @@ internal fn DeadEnd.turned_around(self) -> DeadEnd? {
     reach: try @reach_back,
     reach_back: @reach,
   }
+}
+
+internal fn DeadEnd.inward_points(self, line: Centerline) -> List<Point> {
+  branch = line.branches[@branch]
+  if branch.from == @outer { branch.points } else { branch.points.reversed() }
 }
 
 // Returns the dead ends by rising reach, so each comes before the one that it hangs from. Of

@@ -3,15 +3,16 @@
 // A hook is a whisker with no junction to show where it starts. What marks it is how fast the
 // clearance falls, which along a real line is no faster than in a taper.
 
+import ./slender_runs { Anchors }
 import ./tapers { taper_rise }
 import ./tracing { Centerline, Point }
 
 // Returns the points of each hook that's shorter than `ratio` widths, from its tip inward.
-internal fn points_to_cut(line: Centerline, ratio: F64) -> List<Point> {
+internal fn points_to_cut(line: Centerline, ratio: F64, anchors: Anchors) -> List<Point> {
   var cut = List<Point>()
   for branch in line.branches {
     first_kept = if line.nodes[branch.from].is_loose_end() {
-      hook_size(branch.points, ratio)
+      size_to_cut(branch.points, ratio, anchors)
     } else {
       0
     }
@@ -19,11 +20,19 @@ internal fn points_to_cut(line: Centerline, ratio: F64) -> List<Point> {
     cut.extend(branch.points[..first_kept])
     if line.nodes[branch.to].is_loose_end() {
       backward = branch.points[first_kept..].reversed()
-      cut.extend(backward[..hook_size(backward, ratio)])
+      cut.extend(backward[..size_to_cut(backward, ratio, anchors)])
     }
   }
 
   cut
+}
+
+// A thin river's way into a lake looks like a hook. It stays, but the river may have one of its
+// own.
+fn size_to_cut(points: [Point], ratio: F64, anchors: Anchors) -> Int {
+  size = hook_size(points, ratio)
+  anchor = points[..size].find_where(point => anchors.has(point)) else return size
+  hook_size(points[..=anchor], ratio)
 }
 
 // Counts the points at the start of a polyline that make a short hook. The last is never one.

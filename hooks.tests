@@ -13,7 +13,7 @@ fn columns_cut(clearances: [F64], ratio: F64) -> List<Int> {
     branches: [Branch { from: 0, to: 1, points }],
   }
 
-  points_to_cut(line, ratio).map(point => point.x)
+  points_to_cut(line, ratio, Anchors.of(line, ratio)).map(point => point.x)
 }
 
 test "an end is a hook just if it loses over half a cell of clearance for each cell of length" {

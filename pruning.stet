@@ -5,6 +5,7 @@ import ./graph_rules { draws_its_grid, marks_pins, takes_clearances_from }
 import ./grid { Grid }
 import ./hooks
 import ./neighborhood { Neighborhood }
+import ./slender_runs { Anchors }
 import ./thinning
 import ./topology { is_reduction, keeps_pins }
 import ./tracing { Centerline, Point, Steps }
@@ -22,6 +23,7 @@ internal fn prune(
   claim takes_clearances_from(result, squared_clearances)
 
   var line = tracing.trace(lines, pins, squared_clearances), are_hooks_trimmed = false
+  var anchors = Anchors.of(line, ratio)
   loop {
     decreases line.grid.area()
     invariant is_reduction(line.grid, old lines) and keeps_pins(line.grid, old lines, pins)
@@ -29,9 +31,9 @@ internal fn prune(
     // Where a line ends is only known once its whiskers are gone, so hooks come after them. They
     // come just once, since a trimmed end can be cut in favor of a side branch, which is then the
     // end. Trimming that too could eat the whole line.
-    var cut = whisker_points(line, ratio)
+    var cut = whisker_points(line, ratio, anchors)
     if cut.is_empty() and not are_hooks_trimmed {
-      cut = hooks.points_to_cut(line, ratio)
+      cut = hooks.points_to_cut(line, ratio, anchors)
       are_hooks_trimmed = true
     }
 
@@ -43,28 +45,24 @@ internal fn prune(
     // A junction that has lost a branch may be left as a spare corner. Peeling it changes lengths a
     // little, which is why there's another round.
     thinning.peel(edit grid, pins, squared_clearances)
+    anchors.move_onto(grid)
     line = tracing.trace(grid, pins, squared_clearances)
   }
 }
 
 // Returns the points of the whiskers that are to go, from their tips inward, without their bases.
-fn whisker_points(line: Centerline, ratio: F64) -> List<Point> {
+fn whisker_points(line: Centerline, ratio: F64, anchors: Anchors) -> List<Point> {
   var cut = List<Point>()
-  for dead_end in choose_cuts(line, ratio) {
-    points = inward_points(line, dead_end)
+  for dead_end in choose_cuts(line, ratio, anchors) {
+    points = dead_end.inward_points(line)
     cut.extend(points[..points.size - 1])
   }
 
   cut
 }
 
-fn inward_points(line: Centerline, dead_end: DeadEnd) -> List<Point> {
-  branch = line.branches[dead_end.branch]
-  if branch.from == dead_end.outer { branch.points } else { branch.points.reversed() }
-}
-
 // Returns the dead ends to cut, outermost first. The tables here are by a dead end's outer node.
-fn choose_cuts(line: Centerline, ratio: F64) -> List<DeadEnd> {
+fn choose_cuts(line: Centerline, ratio: F64, anchors: Anchors) -> List<DeadEnd> {
   candidates = dead_ends.find(line)
 
   // Twigs are whiskers if they're short for a place further in, however thin it is where they fork.
@@ -87,10 +85,15 @@ fn choose_cuts(line: Centerline, ratio: F64) -> List<DeadEnd> {
   // candidates' order also settles which of two equal whiskers stays.
   var branches_left = line.nodes.map(node => node.branches.size)
   var is_cut = List.filled(line.nodes.size, false)
+  var has_anchored_twig = List.filled(line.nodes.size, false)
   for candidate in candidates {
+    is_anchored = has_anchored_twig[candidate.outer] or has_anchor(line, candidate, anchors)
+    if is_anchored { has_anchored_twig[candidate.base] = true }
+
+    // An anchored whisker stays, but counts as gone, so that a longer one doesn't go in its place.
     if is_whisker[candidate.outer] and branches_left[candidate.base] > 2 {
       branches_left[candidate.base] -= 1
-      is_cut[candidate.outer] = true
+      is_cut[candidate.outer] = not is_anchored
     }
   }
 
@@ -101,9 +104,15 @@ fn choose_cuts(line: Centerline, ratio: F64) -> List<DeadEnd> {
   candidates.filter(candidate => is_cut[candidate.outer])
 }
 
+// A dead end's base doesn't count, since it isn't cut with it.
+fn has_anchor(line: Centerline, dead_end: DeadEnd, anchors: Anchors) -> Bool {
+  base = line.nodes[dead_end.base].point.cell()
+  line.branches[dead_end.branch].points.any(point => anchors.has(point) and point.cell() != base)
+}
+
 // Whether the way from some point of a dead end to its farthest tip is short for that point.
 fn has_short_end(line: Centerline, dead_end: DeadEnd, ratio: F64) -> Bool {
-  points = inward_points(line, dead_end)
+  points = dead_end.inward_points(line)
   var reach = dead_end.reach
   for i in reverse 1..points.size {
     if is_short(reach, points[i], ratio) { return true }

@@ -1,7 +1,9 @@
 // Checks one round of cuts against README.md's rule, worked out from the graph by plain search.
 
 import ./centerline
+import ./grid { Cell }
 import ./samples { Sample }
+import ./slender_model
 
 // A branch, taken from the node `near` to the node `far`.
 data Way { branch: Int, near: Int, far: Int }
@@ -82,6 +84,27 @@ fn is_whisker(line: Centerline, way: Way, ratio: F64, slack: F64) -> Bool {
     or is_twig_of_short_stretch(line, way, ratio, slack)
 }
 
+// The cells of a dead end and of all that's beyond it.
+fn cells_along(line: Centerline, way: Way) -> List<Cell> {
+  line.branches[way.branch].points.map(point => point.cell())
+    + ways_on(line, way).flat_map(next => cells_along(line, next))
+}
+
+fn has_slender_run(line: Centerline, ways: [Way], ratio: F64) -> Bool {
+  slender_model.has_slender_run(line, Set.of(ways.flat_map(way => cells_along(line, way))), ratio)
+}
+
+// Whether there's a slender run in a dead end, together with those at its junction that are no
+// longer.
+fn is_spared(line: Centerline, all_ways: [Way], way: Way, ratio: F64) -> Bool {
+  ways = all_ways.filter(other => other.near == way.near and is_no_longer(line, other, way))
+  has_slender_run(line, ways, ratio)
+}
+
+fn is_no_longer(line: Centerline, way: Way, other: Way) -> Bool {
+  distance_to_farthest_tip(line, way) < distance_to_farthest_tip(line, other) + 1e-9
+}
+
 fn way_of(dead_end: DeadEnd) -> Way {
   Way { branch: dead_end.branch, near: dead_end.base, far: dead_end.outer }
 }
@@ -110,22 +133,35 @@ fn expect_just_whiskers_are_cut(shape: Grid, pin_seed: u64) {
 
   // A length can be exactly a whole ratio times a width, but not one of the others.
   for ratio in [0.503, 1.0, 1.003, 2.0, 3.0, 3.003, 20.003, F64.infinity()] {
-    cuts = choose_cuts(line, ratio).map(way_of)
+    cuts = choose_cuts(line, ratio, Anchors.of(line, ratio)).map(way_of)
     for way in ways {
       left = ways_from(line, way.near).filter(other => cuts.all(cut => cut.branch != other.branch))
       if not cuts.has(way) {
-        // A whisker only stays as the line's way on.
-        expect left.size <= 2 or not is_whisker(line, way, ratio, slack: -1e-9)
+        // A whisker only stays for a slender run, or as the line's way on. One that stays for a
+        // slender run isn't a way on for a longer one.
+        if not is_whisker(line, way, ratio, slack: -1e-9) or is_spared(line, ways, way, ratio) {
+          continue
+        }
+
+        spared = left.count(
+          other => ways.has(other)
+            and is_no_longer(line, other, way)
+            and is_spared(line, ways, other, ratio)
+        )
+        expect left.size - spared <= 2
         continue
       }
 
       expect is_whisker(line, way, ratio, slack: 1e-9)
       if cuts.any(cut => cut.far == way.near) { continue }
+      expect not has_slender_run(line, cuts.filter(cut => cut.near == way.near), ratio)
 
-      // The junction that it's cut from is still a line, and has lost its shortest dead ends. Of
-      // equal ones, it has kept the first in reading order.
-      expect left.size >= 2
+      // The junction that it's cut from still has a line of two longer ways. It has lost its
+      // shortest dead ends, apart from those with slender runs. Of equal ones, it has kept the
+      // first in reading order.
+      expect left.count(other => not ways.has(other) or is_no_longer(line, way, other)) >= 2
       for kept in left.filter(other => ways.has(other)) {
+        if is_spared(line, ways, kept, ratio) { continue }
         lead = distance_to_farthest_tip(line, kept) - distance_to_farthest_tip(line, way)
         expect lead > -1e-9
         if lead < 1e-9 {
@@ -146,6 +182,10 @@ test "the whiskers of a long tree are cut, and nothing else" (seed: u64, pin_see
 
 test "the whiskers of a blob's thin roots are cut, and nothing else" (seed: u64, pin_seed: u64) {
   expect_just_whiskers_are_cut(samples.bulb(seed), pin_seed)
+}
+
+test "the whiskers of a lake's creeks are cut, and nothing else" (seed: u64, pin_seed: u64) {
+  expect_just_whiskers_are_cut(samples.lake(seed), pin_seed)
 }
 
 test "the whiskers of a fork with equal prongs are cut, and nothing else" (

@@ -261,15 +261,16 @@ pub fn ties() -> List<Tie> {
 
 pub fn Tie.clearance(self) -> F64 { F64(@width + 1) / 2.0 }
 
-// A round lake, or a stretch of a wide river, with thin creeks that bend and fork. Each is short for
-// the water that it joins, or nearly, and many are about ten of their own widths long.
+// A round lake, or a stretch of a wide river, with thin creeks that bend and fork. Each is short
+// for the water that it joins, or nearly, and many are about ten of their own widths long.
 pub fn lake(seed: u64) -> Grid {
   var rng = random.new(seed), strokes = List<Stroke>()
   (radius, half_length) = (15.0 + 20.0 * rng.float(), [0.1, 40.0][rng.below(2)])
   water = Stroke { from: (80.0 - half_length, 70.0), to: (80.0 + half_length, 70.0), radius }
   for _ in 0..=rng.below(4) {
     var angle = tau * rng.float(), thickness = 0.6 + 1.2 * rng.float()
-    var from = (80.0 + half_length * angle.cos() + radius * angle.cos(), 70.0 + radius * angle.sin())
+    var from =
+      (80.0 + half_length * angle.cos() + radius * angle.cos(), 70.0 + radius * angle.sin())
     for _ in 0..=rng.below(4) {
       length = 3.0 + 14.0 * rng.float()
       to = (from.0 + length * angle.cos(), from.1 + length * angle.sin())

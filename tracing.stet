@@ -85,6 +85,11 @@ internal fn Branch.steps(self) -> Steps {
 // then make one of two equal ways the longer.
 internal data Steps { straight: Int = 0, diagonal: Int = 0 }
 
+// The step between two neighboring points.
+internal fn Steps.between(from: Point, to: Point) -> Steps {
+  if from.is_diagonal_to(to) { Steps { diagonal: 1 } } else { Steps { straight: 1 } }
+}
+
 internal fn Steps.plus(self, other: Steps) -> Steps {
   Steps { straight: @straight + other.straight, diagonal: @diagonal + other.diagonal }
 }

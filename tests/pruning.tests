@@ -2,6 +2,7 @@ import centerline { Cell, Centerline, Grid, WhiskerRatio, find, thin }
 import random
 import ../model
 import ../samples { Sample, Stroke, ways }
+import ../slender_model { has_slender_run }
 
 fn ends(line: Centerline) -> List<Cell> {
   line.nodes.filter(node => node.kind() == :end).map(node => node.point.cell())
@@ -19,13 +20,14 @@ test "a spur goes if it's shorter than the bar is wide, and stays if it's longer
 }
 
 test "by default, a spur stays from the moment that it's one width long" {
-  // The junction is 19 rows into the bar, where the width is 39.05. So the branch is 39 or 40 long.
-  spur = each(20, 21)
-  shape = Grid.filled_by(201, 70, (x, y) => y >= 29 or (x == 100 and y >= 29 - spur))
+  // The junction is 19 rows into the bar, where the width is 39.2. So the branch is 39 or 40 long.
+  // The spur is 3 wide, so that it isn't slender.
+  spur = each(21, 22)
+  shape = Grid.filled_by(201, 70, (x, y) => y >= 29 or (99 <= x <= 101 and y >= 29 - spur))
   whole = find(shape, whisker_ratio: 0.0)
   junction = whole.nodes.first_where(node => node.kind() == :junction) else panic("it has a spur")
   expect junction.point.y == 48
-  expect ends(find(shape)).size == if spur == 21 { 3 } else { 2 }
+  expect ends(find(shape)).size == if spur == 22 { 3 } else { 2 }
 }
 
 test "the default ratio is 1" (sample: Sample) {
@@ -181,6 +183,24 @@ test "a clump at a junction is thinned once the whisker that it held is gone" {
   expect thin(lines, pins).is_filled(6, 2) and not find(lines, pins, 3.0).grid.is_filled(6, 2)
 }
 
+// The cells of `whole` that `line` has lost, or has in its dead ends within a distance of a cell.
+fn loose_cells_near(whole: Centerline, line: Centerline, near: Cell, distance: F64) -> Set<Cell> {
+  var cells = Set.of(
+    model.cells_where(whole.grid, true).filter(cell => not line.grid.is_filled(cell.x, cell.y))
+  )
+  essential = essential_branches(line)
+  for index, branch in line.branches {
+    if essential.has(index) { continue }
+    for point in branch.points {
+      if F64(model.squared_distance(point.cell(), near)).sqrt() < distance + 1e-9 {
+        cells.add(point.cell())
+      }
+    }
+  }
+
+  cells
+}
+
 fn expect_rules_hold(shape: Grid, pins: [Cell], ratio: F64) {
   whole = find(shape, pins, 0.0)
   line = find(shape, pins, ratio)
@@ -197,12 +217,17 @@ fn expect_rules_hold(shape: Grid, pins: [Cell], ratio: F64) {
     }
   }
 
-  // No whisker is left.
+  // No whisker is left, unless it or a shorter one at its junction stays for a slender run.
   for branch in line.branches {
     (from, to) = (line.nodes[branch.from], line.nodes[branch.to])
     for (tip, base) in [(from, to), (to, from)] {
       if tip.kind() == :end and not tip.is_pinned and base.kind() == :junction {
         expect branch.length() >= ratio * base.point.width()
+          or has_slender_run(
+            whole,
+            loose_cells_near(whole, line, base.point.cell(), branch.length()),
+            ratio,
+          )
       }
     }
   }

@@ -1,6 +1,6 @@
 // Long, thin lines that join wide water.
 
-import centerline { Cell, Grid, find }
+import centerline { Cell, Grid, find, thin }
 import ../model
 import ../samples { ways }
 import ../slender_model { has_slender_run }
@@ -29,6 +29,65 @@ test "a creek that's just slender keeps its line, however wide its river" {
 
 test "one that's a cell shorter is pruned" {
   expect ways(find(river_with_creek(31))) == ["(49, 81) to (350, 81)"]
+}
+
+test "a run of exactly the least length is slender at any ratio of a few decimal places" {
+  // The run is two cells shorter than the creek.
+  (rows, ratio) = each((35, 1.1), (41, 1.3), (53, 1.7), (68, 2.2), (71, 2.3))
+  expect find(river_with_creek(rows), whisker_ratio: ratio).branches.size == 3
+  expect find(river_with_creek(rows), whisker_ratio: ratio + 1e-9).branches.size == 1
+}
+
+test "a creek that's kept doesn't take the place of the river's own line" {
+  // Each half of the river is now a whisker too, but is longer than the creek.
+  expect ways(find(river_with_creek(70), whisker_ratio: 2.0))
+    == ["(200, 1) to (200, 118)", "(200, 118) to (49, 120)", "(200, 118) to (350, 120)"]
+}
+
+// A lake whose middle is at (250, 130), and whatever flows into it.
+fn lake_with(is_river: fn(Int, Int) -> Bool) -> Grid {
+  Grid.filled_by(
+    500,
+    261,
+    (x, y) => (x - 250).pow(2) + (y - 130).pow(2) <= 130 * 130 or is_river(x, y),
+  )
+}
+
+test "a slender river loses its own whiskers and its hook" {
+  // It's 9 wide, with a spike on its bank and a right angle at its source.
+  shape = lake_with((x, y) => {
+    (x < 250 and (y - 130).abs() <= min(x - 11, 4))
+      or (x == 10 and y == 130)
+      or (x == 60 and 124 <= y <= 130)
+  })
+
+  expect thin(shape).is_filled(60, 124) and thin(shape).is_filled(10, 130)
+  expect ways(find(shape)) == ["(17, 130) to (250, 130)"]
+}
+
+test "a river that's only slender with its hook keeps the rest of its line" {
+  // From its source at (29, 130), it's 91 long before it's over 9 wide.
+  shape = lake_with((x, y) => 29 <= x < 250 and (y - 130).abs() <= (x - 30).clamp(0, 4))
+  expect thin(shape).is_filled(29, 130)
+  expect ways(find(shape)) == ["(36, 130) to (250, 130)"]
+}
+
+test "a longer inlet that isn't slender is still trimmed, across the lake from a river that is" {
+  shape = lake_with((x, y) => {
+    (80 <= x < 250 and (y - 130).abs() <= 1) or (250 < x < 470 and (y - 130).abs() <= 10)
+  })
+
+  expect thin(shape).is_filled(450, 130)
+  expect ways(find(shape)) == ["(81, 130) to (250, 130)"]
+}
+
+test "a slender run may go up one twig and down another" {
+  // Neither arm of the T is slender by itself, or with its stem.
+  shape = lake_with(
+    (x, y) => (110 <= x < 250 and (y - 130).abs() <= 1)
+      or ((x - 110).abs() <= 1 and (y - 130).abs() <= 19)
+  )
+  expect ways(find(shape)) == ["(110, 112) to (250, 130)"]
 }
 
 // This looks at all that's gone in the end, whichever rounds of whiskers and hooks took it.
