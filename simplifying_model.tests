@@ -68,3 +68,41 @@ pub fn squared_distance_to_segment(cell: Cell, a: Cell, b: Cell) -> Fraction {
   if to_a >= to_b + base { return Fraction { top: to_b } }
   Fraction { top: 4 * to_a * base - (to_a + base - to_b).pow(2), bottom: 4 * base }
 }
+
+// A segment of a drawing. It leads to the point at position `end` in its branch.
+pub data Drawn { branch: Int, end: Int, from: Cell, to: Cell }
+
+// Each pair of segments that have a place in common, other than one end of both. Only a node or the
+// next segment of a branch can share an end, since no cell is in a graph twice.
+pub fn false_meetings(branches: [List<Point>]) -> List<(Drawn, Drawn)> {
+  var drawing = List<Drawn>(), pairs = List<(Drawn, Drawn)>()
+  for branch, points in branches {
+    for end in 1..points.size {
+      next = Drawn { branch, end, from: points[end - 1].cell(), to: points[end].cell() }
+      pairs.extend(drawing.filter(other => meet(other, next)).map(other => (other, next)))
+      drawing.push(next)
+    }
+  }
+
+  pairs
+}
+
+fn meet(a: Drawn, b: Drawn) -> Bool {
+  (u, v, gap) = (offset(a.from, a.to), offset(b.from, b.to), offset(a.from, b.from))
+  if cross(u, v) == 0 {
+    // On one line, they meet falsely if they have a stretch in common.
+    (start, end) = (dot(gap, u), dot(gap, u) + dot(v, u))
+    return cross(gap, u) == 0 and max(min(start, end), 0) < min(max(start, end), dot(u, u))
+  }
+
+  // Their lines cross at these shares of each one's length, out of `whole`.
+  (whole, sign) = (cross(u, v).abs(), cross(u, v).sign())
+  shares = [sign * cross(gap, v), sign * cross(gap, u)]
+  shares.all(share => 0 <= share <= whole) and shares.any(share => 0 < share < whole)
+}
+
+fn offset(from: Cell, to: Cell) -> Cell { Cell { x: to.x - from.x, y: to.y - from.y } }
+
+fn cross(a: Cell, b: Cell) -> Int { a.x * b.y - a.y * b.x }
+
+fn dot(a: Cell, b: Cell) -> Int { a.x * b.x + a.y * b.y }

@@ -1,0 +1,42 @@
+// At any tolerance, the drawn lines meet only where they do at a tolerance of 0.
+
+import centerline { Cell, Grid, find }
+import ../simplifying_model { false_meetings }
+
+fn cells(places: [(Int, Int)]) -> List<Cell> { places.map(((x, y)) => Cell { x, y }) }
+
+fn expect_no_false_meeting(shape: Grid, pins: [Cell]) {
+  for tolerance in [3.0, 5.0, F64.infinity()] {
+    line = find(shape, pins, tolerance: tolerance)
+    expect false_meetings(line.branches.map(branch => branch.points)) == []
+  }
+}
+
+test "the segments between small holes don't cross" {
+  holes = cells([(0, 4), (0, 7), (6, 11), (1, 12), (4, 13), (7, 13)])
+  shape = Grid.filled_by(17, 16, (x, y) => not holes.has(Cell { x, y }))
+  expect find(shape).branches.size == 9
+  expect_no_false_meeting(shape, [])
+}
+
+test "a segment doesn't cross a step between two pins" {
+  pins = cells([(6, 8), (4, 10), (8, 7), (7, 8), (8, 9)])
+  expect_no_false_meeting(Grid.filled_by(12, 11, (_, _) => true), pins)
+}
+
+test "nor one from a junction to a pin" {
+  shape = Grid.parse("""
+    .......#####
+    ......######
+    ....########
+    ..##########
+    #####.######
+    ############
+    ############
+    ############
+    #######..###
+    ######...###
+    """)
+
+  expect_no_false_meeting(shape, cells([(4, 5), (2, 5)]))
+}
