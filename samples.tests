@@ -284,3 +284,16 @@ pub fn lake(seed: u64) -> Grid {
 
   Grid.filled_by(161, 141, (x, y) => water.covers(x, y) or strokes.any(creek => creek.covers(x, y)))
 }
+
+// A block with a few small holes and clusters of pins, whose lines run close together.
+pub fn crowd(seed: u64) -> (Grid, List<Cell>) {
+  var rng = random.new(seed), pins = List<Cell>()
+  (width, height, hole_percent) = (10 + rng.below(20), 10 + rng.below(20), rng.below(4))
+  grid = Grid.filled_by(width, height, (_, _) => rng.below(100) >= hole_percent)
+  for _ in 0..=rng.below(6) {
+    (x, y) = (rng.below(width), rng.below(height))
+    for _ in 0..rng.below(7) { pins.push(Cell { x: x + rng.below(5) - 2, y: y + rng.below(5) - 2 }) }
+  }
+
+  (grid, pins.filter(pin => grid.is_filled(pin.x, pin.y)))
+}

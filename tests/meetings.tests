@@ -1,6 +1,7 @@
 // At any tolerance, the drawn lines meet only where they do at a tolerance of 0.
 
 import centerline { Cell, Grid, find }
+import ../samples
 import ../simplifying_model { false_meetings }
 
 fn cells(places: [(Int, Int)]) -> List<Cell> { places.map(((x, y)) => Cell { x, y }) }
@@ -39,4 +40,12 @@ test "nor one from a junction to a pin" {
     """)
 
   expect_no_false_meeting(shape, cells([(4, 5), (2, 5)]))
+}
+
+// Few shapes have lines that come near enough to matter, so each run tries many.
+test "no segments meet falsely where lines run close together" (seed: u32) {
+  for i in 0..20 {
+    (shape, pins) = samples.crowd(u64(seed) * 20 + u64(i))
+    expect_no_false_meeting(shape, pins)
+  }
 }
