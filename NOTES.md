@@ -4,22 +4,6 @@
 - Should a slender river keep a side stream that's several of its own widths long, but isn't
   slender? Where the whole river is short for its lake, that stream is a twig of a short stretch.
   The ticket says that all else is pruned as before, so it goes.
-- May a tolerance take a line out of the shape, or flatten a loop? The ticket's steps alone would do
-  both, against rules 1 and 2, which it doesn't name. At a tolerance of 4, the V below would become
-  one segment across its empty top row, and the ring would become one point twice, of length 0. I
-  kept the rules: where a segment would break one, its farthest point stays, however near it is.
-
-      #...#    .#.
-      .#.#.    #.#
-      ..#..    .#.
-
-- May a segment clip an empty cell? I took rule 1 strictly, so it may only touch one's corner. The
-  ticket's stroke at 22 degrees became one segment when I drew it 2, 5 or 12 thick. At one cell
-  thick it keeps 132 of its 169 points, and measures 195.2. Letting a segment stray up to half a
-  cell outside the shape would straighten that too.
-- Should segments be kept from crossing each other? They aren't, since neither the ticket nor a rule
-  asks it, and the grid and the graph have the same holes either way. It's rare: I saw segments meet
-  in 3 of 36,000 generated cases at a tolerance of 1000, and in none at 1 or 2.
 
 ## Rules that must always hold
 1. The centerline lies within my shape.
@@ -43,6 +27,7 @@
     first and last.
 15. The grid, the nodes, and which branches join them are the same at any tolerance.
 16. The line between pins at the middles of a straight stroke's ends runs down its middle.
+17. At any tolerance, the drawn lines meet only where they do at a tolerance of 0.
 
 ## Other rules that a user would notice
 - Filled cells join at corners, and empty ones don't. So a diagonal stroke is one piece, and a

@@ -142,11 +142,16 @@ treated likewise, if any of these is so:
 - There's a hole between the segment and the points that it would replace.
 
 Otherwise the inner points go. So at any tolerance a line stays in the shape, and a loop goes around
-its hole. A slanted stroke that's just one cell thick has no room for a straight line, and may keep
-most of its points.
+its hole. A slanted stroke of up to about two cells thick has no room for a straight line, and may
+keep most of its points.
 
-The grid, the nodes and which branches join them don't change. Segments aren't kept clear of each
-other, so at a large tolerance two may cross where there's no junction.
+**Segments never cross, touch or overlap,** except at a node that they share, or where one follows
+another. Where two would, each keeps the middle one of the points that it replaces, unless it passes
+through them all. Of two middle points, the one that comes first in the branch stays. The two parts
+are then treated as above, and that's repeated until no segments meet. Other segments are left as
+they are.
+
+The grid, the nodes and which branches join them don't change.
 
 ## Cleaning a scan
 
@@ -266,8 +271,8 @@ With a tolerance, compared with the same call without one:
   rounding.
 - That segment passes through no empty cell of the shape.
 
-That any points are dropped, and that a loop still goes around its hole, are only tested. Nothing
-keeps two segments from crossing, so a drawing of them may have a loop that the graph doesn't.
+That any points are dropped, that a loop still goes around its hole, and that segments don't cross,
+touch or overlap, are only tested.
 
 For `clean`:
 
@@ -306,6 +311,8 @@ The proofs about `find` rest on that check. With it, these are proved too:
 - Which points a tolerance keeps, and that a branch passes each hole on the same side as before.
   They're compared with a plain version in exact fractions, on every grid of 4 by 3 and on generated
   shapes. That also checks the formula for a distance, which the claim has in common with the code.
+- That segments meet only at their shared ends. Every pair is checked, on those shapes and on
+  generated ones whose lines run close together.
 - That `clean` finds every speck, and fills just the gaps and pinholes, and the order of its report.
   It's compared with a plain version, on every grid of 4 by 3 and on generated scans. Those also
   check that a second cleaning changes nothing, and that a gap limit of 0 joins no pieces and makes

@@ -292,7 +292,9 @@ pub fn crowd(seed: u64) -> (Grid, List<Cell>) {
   grid = Grid.filled_by(width, height, (_, _) => rng.below(100) >= hole_percent)
   for _ in 0..=rng.below(6) {
     (x, y) = (rng.below(width), rng.below(height))
-    for _ in 0..rng.below(7) { pins.push(Cell { x: x + rng.below(5) - 2, y: y + rng.below(5) - 2 }) }
+    for _ in 0..rng.below(7) {
+      pins.push(Cell { x: x + rng.below(5) - 2, y: y + rng.below(5) - 2 })
+    }
   }
 
   (grid, pins.filter(pin => grid.is_filled(pin.x, pin.y)))

@@ -31,6 +31,26 @@ internal fn Segment.remoteness(self, cell: Cell) -> i128 {
   across * across + beyond * beyond
 }
 
+// Whether two segments have a place in common, other than an end of both.
+internal fn Segment.meets(self, other: Segment) -> Bool {
+  (@parts_ends_of(other) and other.parts_ends_of(self))
+    or @has_inside(other.from)
+    or @has_inside(other.to)
+    or other.has_inside(@from)
+    or other.has_inside(@to)
+    or (@from == other.from and @to == other.to)
+    or (@from == other.to and @to == other.from)
+}
+
+// Whether another segment has an end on each side of this one's line.
+fn Segment.parts_ends_of(self, other: Segment) -> Bool {
+  @across(other.from).sign() * @across(other.to).sign() < 0
+}
+
+fn Segment.has_inside(self, cell: Cell) -> Bool {
+  @across(cell) == 0 and 0 < @along(cell) < @squared_length()
+}
+
 // The cells that the segment passes through, in order, including both ends, or none if one of them
 // is empty. Touching a corner isn't passing through.
 internal fn Segment.cells_within(self, shape: Grid) -> List<Cell>? {

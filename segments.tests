@@ -1,4 +1,6 @@
 import ./cleaning_model
+import ./simplifying_model
+import ./tracing { Point }
 
 fn from_origin(x: Int, y: Int) -> Segment {
   Segment { from: Cell { x: 0, y: 0 }, to: Cell { x, y } }
@@ -30,4 +32,19 @@ test "a segment's cells are those whose insides it passes through" {
   cells = Segment { from, to }.cells_within(Grid.filled_by(15, 15, (_, _) => true))
   expect cells.map(found => Set.of(found))
     == Set.of(cleaning_model.cells_between(from, to) + [from, to])
+}
+
+test "two segments meet just if they have a place in common that isn't an end of both" {
+  points = List.filled_by(16, i => Point { x: i % 4, y: i / 4, clearance: 1.0 })
+  pairs: List<List<Point>> =
+    points.flat_map(a => points.filter(b => b != a).map(b => List.filled_by(2, i => [a, b][i])))
+  for a in pairs {
+    for b in pairs {
+      (one, other) = (
+        Segment { from: a[0].cell(), to: a[1].cell() },
+        Segment { from: b[0].cell(), to: b[1].cell() },
+      )
+      expect one.meets(other) == not simplifying_model.false_meetings([a, b]).is_empty()
+    }
+  }
 }

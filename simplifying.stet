@@ -1,7 +1,9 @@
-// Gives branches fewer points, by the method of Ramer, Douglas and Peucker.
+// Gives branches fewer points, by the method of Ramer, Douglas and Peucker, and then keeps more
+// where their segments would meet.
 
 import ./grid { Cell, Grid }
 import ./hulls { Hulls }
+import ./meetings { Drawing }
 import ./segments { Segment }
 import ./simplifying_rules {
   are_at, may_join, may_keep_just, simplifies, simplifies_branch, simplifies_points,
@@ -12,18 +14,53 @@ internal fn simplify(edit line: Centerline, shape: Grid, tolerance: F64) {
   proved require every branch in line.branches { branch.points.size >= 2 }
   claim simplifies(line, old line, shape, tolerance)
 
-  for edit branch in line.branches { branch.points = kept_points(branch.points, shape, tolerance) }
+  var kept = line.branches.map(branch => kept_indexes(branch.points, shape, tolerance, Set()))
+  for i, barred in segments_to_bar(line, kept, shape, tolerance) {
+    kept[i] = kept_indexes(line.branches[i].points, shape, tolerance, barred)
+  }
+
+  for i, edit branch in line.branches {
+    branch.points = points_at(kept[i], branch.points, shape, tolerance)
+  }
 }
 
-fn kept_points(points: [Point], shape: Grid, tolerance: F64) -> List<Point> {
-  proved require points.size >= 2
+// The shape and the tolerance are only here for the claim.
+fn points_at(kept: [Int], points: [Point], shape: Grid, tolerance: F64) -> List<Point> {
+  proved require may_keep_just(kept, points, shape, tolerance)
   claim simplifies_points(result, points, shape, tolerance)
 
-  kept_indexes(points, shape, tolerance).map(i => points[i])
+  kept.map(i => points[i])
 }
 
-// Returns the positions of the points that stay, in order.
-fn kept_indexes(points: [Point], shape: Grid, tolerance: F64) -> List<Int> {
+// Draws the points that each branch would keep by itself, and splits segments until none meet.
+// Returns those that it split, by their branches.
+fn segments_to_bar(
+  line: Centerline,
+  kept: [List<Int>],
+  shape: Grid,
+  tolerance: F64,
+) -> Map<Int, Set<Segment>> {
+  var drawing = Drawing.new(shape), barred = Map<Int, Set<Segment>>()
+  for i, branch in line.branches { drawing.draw(i, branch.points, kept[i]) }
+
+  // Each round keeps at least one more cell.
+  for _ in 0..shape.cells.size {
+    crowded = drawing.erase_crowded()
+    if crowded.is_empty() { break }
+    for stroke in crowded {
+      edit segments = barred.get_or_insert(stroke.branch, Set())
+      segments.add(stroke.segment)
+      points = line.branches[stroke.branch].points
+      parts = kept_indexes(points[stroke.first..=stroke.last], shape, tolerance, segments)
+      drawing.draw(stroke.branch, points, parts.map(i => stroke.first + i))
+    }
+  }
+
+  barred
+}
+
+// Returns the positions of the points that stay, in order. No segment between them is barred.
+fn kept_indexes(points: [Point], shape: Grid, tolerance: F64, barred: Set<Segment>) -> List<Int> {
   proved require points.size >= 2
   claim may_keep_just(result, points, shape, tolerance)
 
@@ -43,7 +80,7 @@ fn kept_indexes(points: [Point], shape: Grid, tolerance: F64) -> List<Int> {
     invariant every i in 1..kept.size { may_join(points, kept[i - 1], kept[i], shape, tolerance) }
 
     first = kept[kept.size - 1]
-    if split_between(points, hulls, first, last, shape, tolerance) is some(middle) {
+    if split_between(points, hulls, first, last, shape, tolerance, barred) is some(middle) {
       ends.push(middle)
     } else {
       kept.push(last)
@@ -62,6 +99,7 @@ fn split_between(
   last: Int,
   shape: Grid,
   tolerance: F64,
+  barred: Set<Segment>,
 ) -> Int? {
   proved require 0 <= first < last < points.size
   claim match result {
@@ -71,6 +109,10 @@ fn split_between(
 
   if last == first + 1 { return none }
   segment = Segment { from: points[first].cell(), to: points[last].cell() }
+
+  // Halving soon closes in on where a segment met another. Its farthest points could each be next
+  // to the wrong end, as in a zigzag.
+  if barred.has(segment) { return (first + last) / 2 }
   farthest = farthest_of(points, hulls.outer_points(first + 1, last), segment)
 
   // The farthest point gives a quick no. The last test is there so that the tolerance is proved to

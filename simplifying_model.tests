@@ -1,5 +1,5 @@
-// A slow, plain version of what a tolerance does to a branch, from the words of README.md. Its
-// arithmetic is exact.
+// A slow, plain version of what a tolerance does to a line's branches, from the words of README.md.
+// Its arithmetic is exact.
 
 import ./centerline { Cell, Grid, Point }
 import ./cleaning_model
@@ -8,6 +8,42 @@ import ./model { squared_distance }
 pub data Fraction { top: Int, bottom: Int = 1 }
 
 pub fn Fraction.exceeds(self, other: Fraction) -> Bool { @top * other.bottom > other.top * @bottom }
+
+// Simplifies each branch by itself, and then splits the segments that meet until none do.
+pub fn simplified_together(
+  branches: [List<Point>],
+  shape: Grid,
+  squared_tolerance: Fraction,
+) -> List<List<Point>> {
+  var kept = branches.map(points => simplified(points, shape, squared_tolerance))
+  loop {
+    met = Set.of(false_meetings(kept).flat_map(((a, b)) => [a, b])).keys()
+    if met.is_empty() { return kept }
+
+    // The last segments come first, so that splitting one doesn't move the others.
+    for drawn in met.sorted_by(drawn => -drawn.end) {
+      points = replaced_by(drawn, branches[drawn.branch])
+      if points.all(
+        point => squared_distance_to_segment(point.cell(), drawn.from, drawn.to).top == 0
+      ) {
+        continue
+      }
+
+      middle = (points.size - 1) / 2
+      edit left = kept[drawn.branch]
+      left = left[..drawn.end - 1]
+        + simplified(points[..=middle], shape, squared_tolerance)
+        + simplified(points[middle..], shape, squared_tolerance)[1..]
+        + left[drawn.end + 1..]
+    }
+  }
+}
+
+fn replaced_by(drawn: Drawn, points: [Point]) -> List<Point> {
+  first = points.find_where(point => point.cell() == drawn.from) else panic("it's a point")
+  last = points.find_last_where(point => point.cell() == drawn.to) else panic("it's a point")
+  points[first..=last]
+}
 
 pub fn simplified(points: [Point], shape: Grid, squared_tolerance: Fraction) -> List<Point> {
   if points.size == 2 { return points }

@@ -45,6 +45,23 @@ fn check_tolerance(name: Str, shape: Grid, expected_points: Int) {
   }
 }
 
+// The segments between these holes would cross, in each of thousands of blocks.
+fn is_in_crowded_block(x: Int, y: Int) -> Bool {
+  holes = [(0, 4), (0, 7), (6, 11), (1, 12), (4, 13), (7, 13)]
+  x % 20 < 17 and y % 20 < 16 and not holes.has((x % 20, y % 20))
+}
+
+fn check_crowded_blocks() {
+  one = centerline.find(Grid.filled_by(20, 20, is_in_crowded_block), tolerance: 5.0)
+  start = Clock.monotonic()
+  line = centerline.find(Grid.filled_by(side, side, is_in_crowded_block), tolerance: 5.0)
+  points = line.branches.sum(branch => branch.points.size)
+  Console.print("crowded blocks: {points} points in {Clock.monotonic() - start}")
+  if points != (side / 20).pow(2) * one.branches.sum(branch => branch.points.size) {
+    fail WrongPoints { shape: "crowded blocks", points }
+  }
+}
+
 data LostPin { pins: Text }
 
 // Most pins are far from the middle of a disk, and would each like a line of their own to there.
@@ -71,6 +88,7 @@ fn main() {
   // Each split of a zigzag takes just one turn off its end, and every turn stays.
   zigzag = Grid.filled_by(side * side + 1, 3, (x, y) => (x % 4 - 2).abs() == y)
   check_tolerance("zigzag", zigzag, side * side / 2 + 1)
+  check_crowded_blocks()
 
   check("thick ring", Grid.filled_by(side, side, is_in_ring), 1.0, 1)
   check("comb", Grid.filled_by(side, side, is_in_comb), F64.infinity(), 1)

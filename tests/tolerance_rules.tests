@@ -18,10 +18,14 @@ fn expect_rules_hold(shape: Grid, pins: [Cell], ratio: F64) {
       == whole.branches.map(branch => (branch.from, branch.to))
 
     squared_tolerance = Fraction { top: tenths * tenths, bottom: 100 }
+    expect line.branches.map(branch => branch.points) == simplifying_model.simplified_together(
+      whole.branches.map(branch => branch.points),
+      shape,
+      squared_tolerance,
+    )
     for index, branch in line.branches {
       points = whole.branches[index].points
       expect_only_near_points_dropped(branch.points, points, squared_tolerance)
-      expect branch.points == simplifying_model.simplified(points, shape, squared_tolerance)
       expect (branch.length() - length_of(branch.points)).abs() < 1e-9
       expect simplifying_model.empty_cells_inside(shape, points + branch.points.reversed()) == []
       for i in 1..branch.points.size {
@@ -63,6 +67,12 @@ test "a tolerance keeps its rules on any shape" (sample: Sample, seed: u64, is_p
 
 test "a tolerance keeps its rules on a long tree" (seed: u64) {
   expect_rules_hold(samples.tree(seed), [], 1.0)
+}
+
+// Few of these have segments that would meet, so this always tries enough to have several.
+test "a tolerance keeps its rules where lines run close together" {
+  (shape, pins) = samples.crowd(u64(each(0..600)))
+  expect_rules_hold(shape, pins, 1.0)
 }
 
 test "a tolerance keeps its rules on every grid of 4 by 3" {
