@@ -4,6 +4,9 @@
 - Should a slender river keep a side stream that's several of its own widths long, but isn't
   slender? Where the whole river is short for its lake, that stream is a twig of a short stretch.
   The ticket says that all else is pruned as before, so it goes.
+- Do the cells of a clump count toward a slender run? Two twigs on different cells of one clump can
+  both be cut, and rule 5 then takes the clump. Together they may have been just slender. I saw that
+  once, in 150,000 patches of static beside a lake.
 
 ## Rules that must always hold
 1. The centerline lies within my shape.

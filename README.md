@@ -319,7 +319,7 @@ The proofs about `find` rest on that check. With it, these are proved too:
   no holes.
 - That a pin may be in a gap or a pinhole, and which pin a failure of `clean` names.
 - That no slender run is pruned. A plain search looks for one in all that was taken from generated
-  lakes and rivers with creeks.
+  lakes and rivers with creeks. NOTES.md has one rare exception, for two twigs and their clump.
 - Which ends are hooks, and the default ratio.
 - That the graph has a loop for each hole, on every grid of 4 by 4 and on generated shapes.
 - That lines run down the middle of strokes and tapers, for their whole length. That includes the

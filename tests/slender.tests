@@ -100,6 +100,26 @@ fn expect_no_slender_run_is_lost(shape: Grid, pins: [Cell]) {
   }
 }
 
+test "a slender run stays though the junction where it becomes slender goes as a spare corner" {
+  source = Grid.parse("""
+    #####....
+    #..#####.
+    .#...###.
+    ...#..##.
+    #.#.#.###
+    .#..##...
+    .#.#..##.
+    .#....##.
+    .#.......
+    """)
+
+  shape = Grid.filled_by(42, 33, (x, y) => {
+    source.is_filled(x, y - 12) or (x - 25).pow(2) + (y - 16).pow(2) <= 256
+  })
+
+  expect_no_slender_run_is_lost(shape, [])
+}
+
 test "pruning takes no slender run from the creeks of wide water" (seed: u64, is_pinned: Bool) {
   shape = samples.lake(seed)
   expect_no_slender_run_is_lost(shape, if is_pinned { samples.pins_in(shape, seed) } else { [] })
