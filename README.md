@@ -199,7 +199,13 @@ Four pieces with two holes become one line:
 ```
 
 **Separate strokes that come within the gap limit get joined,** such as two letters, or an i and its
-dot. Keep the limit under the space between them, or mark that space, and check the report.
+dot. It isn't enough to keep the limit under the space between them, because **a bridge can bring
+another piece within the limit.** A dot that's too far from both halves of a broken stroke is still
+joined to them if their bridge passes near it.
+
+To be sure that a piece stays apart, mark each empty cell that touches it, at a side or a corner.
+Otherwise use the lowest limit that mends your strokes, and check the report's `bridges`. If one is
+unwanted, mark its cells, clean the original scan again, and check again.
 
 A limit of 0 turns its step off. Pins are those that you'd give `find`. Marks are empty cells that
 have to stay empty, such as a small island that's real. Each step works on what the one before left:
@@ -317,6 +323,7 @@ The proofs about `find` rest on that check. With it, these are proved too:
   It's compared with a plain version, on every grid of 4 by 3 and on generated scans. Those also
   check that a second cleaning changes nothing, and that a gap limit of 0 joins no pieces and makes
   no holes.
+- That a piece with marks all around it is joined to nothing.
 - That a pin may be in a gap or a pinhole, and which pin a failure of `clean` names.
 - That no slender run is pruned. A plain search looks for one in all that was taken from generated
   lakes and rivers with creeks. NOTES.md has one rare exception, for two twigs and their clump.

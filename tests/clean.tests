@@ -85,6 +85,13 @@ test "a bridge can bring another piece near enough" {
     == bridged("#.../.#.#/..#./.#..", [(1, 1), (2, 2)])
 }
 
+test "that can join a dot that's beyond the limit of every piece, unless it's marked around" {
+  scan = picture("#....#/.#..../....../....../....#./.....#")
+  expect clean(scan, gap_limit: 2).grid == picture("#...##/.#.###/..###./...#../....#./.....#")
+  expect clean(scan, gap_limit: 2, marks: cells([(4, 0), (4, 1), (5, 1)])).grid
+    == picture("#....#/.#..../..#.../...#../....#./.....#")
+}
+
 test "a pin may be in a gap" {
   expect clean(picture("#.#"), gap_limit: 1, pins: cells([(1, 0)])) == bridged("###", [(1, 0)])
 }

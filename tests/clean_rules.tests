@@ -82,6 +82,15 @@ test "cleaning keeps its rules on a scan that has pieces in holes" (seed: u64) {
   expect_rules_hold(job)
 }
 
+test "a piece is joined to nothing if each empty cell around it is marked" (seed: u64) {
+  job = Job { ..dirty_job(seed), speck_limit: 0 }
+  for piece in model.pieces(job.scan) {
+    around = Set.of(piece.flat_map(model.around))
+    marks = job.marks + empty_cells(job.scan).filter(cell => around.has(cell))
+    expect model.pieces(clean(Job { ..job, marks }).grid).any(kept => Set.of(kept) == Set.of(piece))
+  }
+}
+
 test "cleaning keeps its rules on every grid of 4 by 3" {
   (speck_limit, gap_limit) = (each(0, 1), each(0, 1))
   for bits in 0..1 << 12 {
