@@ -236,7 +236,8 @@ So a pin may be in a gap or a pinhole.
 
 On one core, `find` takes 2 to 3 seconds for 4096 by 4096 cells of solid or winding shapes. Random
 static of that size, which has five million branches, takes 13 to 23 seconds and 3 GB. A tolerance
-adds little to either, and up to 3 seconds for a grid full of zigzags.
+adds little to either, and up to 3 seconds for a grid full of zigzags. A few pins cost nothing, and
+tens of thousands or more in a solid shape can double the time.
 
 With a gap limit of 5, `clean` takes under a second for a dirty river of that size, and up to 9
 seconds and 1.1 GB for static or fine patterns. Its time grows at least with the square of the gap

@@ -50,11 +50,12 @@ pub type WhiskerRatio = F64 where it >= 0.0
 pub type Tolerance = F64 where it >= 0.0
 
 // Returns a shape's centerline, which runs through each pin. A dead end is pruned if its farthest
-// tip is less than `whisker_ratio` widths from its junction, unless it's the line's only way on. A
-// ratio of 0 prunes nothing.
+// tip is less than `whisker_ratio` widths from its junction, unless it's the line's only way on,
+// or has a run that's ten times that many of its own widths long. A ratio of 0 prunes nothing.
 //
 // Each branch then drops points that are within `tolerance` of a straight segment, where that
-// segment stays in the shape. A tolerance of 0 keeps a point for every cell.
+// segment stays in the shape and clear of the others. A tolerance of 0 keeps a point for every
+// cell.
 pub fn find(
   shape: Grid,
   pins: [Cell] = [],
