@@ -91,12 +91,11 @@ fn Terrain.goal_of(self, pin: Int, held: Grid) -> Int {
 // Those that are farthest along the lines come first.
 fn Terrain.corner_cells(self, lines: Grid, lead: Lead) -> List<Int> {
   if @clearance(lead.pin) > edge_clearance or @clearance(lead.goal) > narrow_clearance { return [] }
-  (way, radius) = (@segment(lead.pin, lead.goal), @clearance(lead.goal) + F64(margin))
   var reached: List<Int> = [lead.pin], seen = Set.of([lead.pin])
   for done in 0..lines.cells.size {
     at = reached.get(done) else break
     for next in neighbors(at, lines.stride()) {
-      if lines.cells[next] and @segment(lead.pin, next).length() <= radius and not seen.has(next) {
+      if lines.cells[next] and @is_in_end(lead, next) and not seen.has(next) {
         seen.add(next)
         reached.push(next)
       }
@@ -104,10 +103,18 @@ fn Terrain.corner_cells(self, lines: Grid, lead: Lead) -> List<Int> {
   }
 
   // That leaves out the shape's own middle, and a line that runs on beyond the pin.
+  way = @segment(lead.pin, lead.goal)
   reached.reversed().filter(at => {
     cell = lines.cell_at(at)
     @is_shallower(at, lead.goal) and way.across(cell).abs() >= -way.along(cell)
   })
+}
+
+// Whether a cell is no farther from a lead's pin and goal than the corners of a flat end would be.
+fn Terrain.is_in_end(self, lead: Lead, at: Int) -> Bool {
+  half_width = @clearance(lead.goal)
+  @segment(lead.pin, at).length() <= half_width + F64(margin)
+    and @segment(lead.goal, at).length() <= half_width * 2.0.sqrt() + F64(margin)
 }
 
 // How much more clearance a cell has than it would in a taper whose point is at the pin.

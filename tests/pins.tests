@@ -1,6 +1,6 @@
 // Where the line to a pin runs.
 
-import centerline { Cell, Centerline, Grid, Point, find }
+import centerline { Cell, Centerline, Grid, Point, find, thin }
 import ../samples { Bar }
 import ../simplifying_model { Fraction, squared_distance_to_segment }
 
@@ -67,4 +67,10 @@ test "the line to a pin on a slanted bank runs straight across to the middle" {
   // The river is 100 wide.
   expect way.points.size == 2 and way.points[0].cell() == pin
   expect 48.0 <= way.length() <= 52.0
+}
+
+test "a hair beside a pin isn't taken for the whisker to a corner" {
+  // The bar is 17 wide, and the hair sticks 6 cells out of its end.
+  shape = Grid.filled_by(60, 17, (x, y) => x >= 6 or y == 1)
+  expect thin(shape, [Cell { x: 6, y: 8 }]).is_filled(0, 1)
 }
