@@ -1,13 +1,5 @@
 # Notes
 
-## Open questions
-- Should a slender river keep a side stream that's several of its own widths long, but isn't
-  slender? Where the whole river is short for its lake, that stream is a twig of a short stretch.
-  The ticket says that all else is pruned as before, so it goes.
-- Do the cells of a clump count toward a slender run? Two twigs on different cells of one clump can
-  both be cut, and rule 5 then takes the clump. Together they may have been just slender. I saw that
-  once, in 150,000 patches of static beside a lake.
-
 ## Rules that must always hold
 1. The centerline lies within my shape.
 2. It has exactly as many pieces and holes as my shape, both as a grid and as a graph.
@@ -40,6 +32,9 @@
 - A whisker that stays for a slender run doesn't make a longer one at its junction go in its place.
   A shorter one goes, as may the last stretch of a wide river beyond a creek.
 - The run of a twig is measured to its junction, and may go on down a twig that's been cut there.
+  A clump that's thinned away after its twigs are cut doesn't count toward a slender run.
+- Where a river is short for its lake, a side stream goes with its whiskers, unless that stream is
+  slender or pinned.
 - A spare corner goes with its whisker, as may a solid clump around it, and the line cuts the
   corner. Otherwise the centerline would change when it's thinned again.
 - If the middle of a piece's longest path is exactly at a junction, the branch that leads both ways
