@@ -1,12 +1,12 @@
 import random
 import ./grid { Cell }
 import ./model
-import ./samples { Sample }
+import ./samples { Sample, solid }
 
 test "the grid's own edge limits a clearance" {
-  solid = Grid.filled_by(7, 5, (_, _) => true)
-  squared = squared_clearances(solid)
-  expect List.filled_by(7, x => squared[solid.index_of(x, 2)]) == [1, 4, 9, 9, 9, 4, 1]
+  shape = solid(7, 5)
+  squared = squared_clearances(shape)
+  expect List.filled_by(7, x => squared[shape.index_of(x, 2)]) == [1, 4, 9, 9, 9, 4, 1]
 }
 
 test "each clearance is the distance to the nearest empty cell" (sample: Sample) {

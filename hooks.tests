@@ -1,12 +1,12 @@
-import ./grid { Grid }
-import ./samples
+import ./exact_ties { ties }
+import ./samples { solid }
 import ./tracing { Branch, Node }
 
 // Returns the columns that are cut from a level line with these clearances and two loose ends.
 fn columns_cut(clearances: [F64], ratio: F64) -> List<Int> {
   points = List.filled_by(clearances.size, x => Point { x, y: 0, clearance: clearances[x] })
   line = Centerline {
-    grid: Grid.filled_by(points.size, 1, (_, _) => true),
+    grid: solid(points.size, 1),
     nodes: [points[0], points[points.size - 1]].map(point => {
       Node { point, is_pinned: false, branches: [0] }
     }),
@@ -33,7 +33,7 @@ test "a hook of exactly the least length stays" {
 
 test "it does at any ratio of a few decimal places" {
   // A longer end would rise too slowly to be a hook.
-  for tie in samples.ties().filter(tie => tie.length < tie.width - 1) {
+  for tie in ties().filter(tie => tie.length < tie.width - 1) {
     clearances = List.filled_by(tie.length + 1, x => {
       1.0 + (tie.clearance() - 1.0) * F64(x) / F64(tie.length)
     })

@@ -1,3 +1,5 @@
+import ./samples { solid }
+
 fn points_at(places: [(Int, Int)], left: Int, top: Int, is_mirrored: Bool) -> List<Point> {
   places.map(((x, y)) => {
     Point { x: left + if is_mirrored { 1 - x } else { x }, y: top + y, clearance: 1.0 }
@@ -6,7 +8,7 @@ fn points_at(places: [(Int, Int)], left: Int, top: Int, is_mirrored: Bool) -> Li
 
 test "segments that cross at a corner are found, even where it's the corner of a tile" {
   (left, top, is_mirrored) = (each(2..7), each(2..7), each(false, true))
-  shape = Grid.filled_by(10, 10, (_, _) => true)
+  shape = solid(10, 10)
   var drawing = Drawing.new(shape)
   drawing.draw(0, points_at([(1, 0), (0, 1)], left, top, is_mirrored), [0, 1])
   drawing.draw(1, points_at([(0, 0), (0, 2), (1, 1)], left, top, is_mirrored), [0, 2])

@@ -1,6 +1,7 @@
 // Checks one round of cuts against README.md's rule, worked out from the graph by plain search.
 
 import ./centerline
+import ./exact_ties { ties }
 import ./grid { Cell }
 import ./samples { Sample }
 import ./slender_model
@@ -196,7 +197,7 @@ test "the whiskers of a fork with equal prongs are cut, and nothing else" (
 }
 
 test "a whisker is short just if it's under the limit, at any ratio of a few decimal places" {
-  for tie in samples.ties() {
+  for tie in ties() {
     (reach, base) =
       (Steps { straight: tie.length }, Point { x: 0, y: 0, clearance: tie.clearance() })
     expect not is_short(reach, base, tie.ratio)

@@ -4,7 +4,8 @@ import math { tau }
 import random
 import ./grid { Cell, Grid }
 import ./model
-import ./tracing { Centerline }
+
+pub fn solid(width: Size, height: Size) -> Grid { Grid.filled_by(width, height, (_, _) => true) }
 
 // Static, from sparse to nearly solid. It has every kind of awkward neighborhood.
 pub fn noise(seed: u64) -> Grid {
@@ -231,35 +232,6 @@ fn nearest_filled(grid: Grid, x: F64, y: F64) -> Cell {
       .min_by(cell => (F64(cell.x) - x).hypot(F64(cell.y) - y))
     else panic("the place is on the shape's edge")
 }
-
-// Says where each of a line's branches starts and stops.
-pub fn ways(line: Centerline) -> List<Text> {
-  line.branches.map(branch => {
-    (from, to) = (line.nodes[branch.from].point, line.nodes[branch.to].point)
-    "({from.x}, {from.y}) to ({to.x}, {to.y})"
-  })
-}
-
-// A length that's exactly a ratio times a width.
-pub data Tie { length: Int, width: Int, ratio: F64 }
-
-// Every such tie for a ratio of up to 5 with three decimal places, and an odd width of up to 125.
-pub fn ties() -> List<Tie> {
-  var found = List<Tie>()
-  for width in 1..=125 by 2 {
-    for thousandths in 1..=5000 {
-      if thousandths * width % 1000 == 0 {
-        ratio = "{thousandths / 1000}.{(thousandths % 1000).zero_pad(3)}".to_float()
-          else panic("it's a number")
-        found.push(Tie { length: thousandths * width / 1000, width, ratio })
-      }
-    }
-  }
-
-  found
-}
-
-pub fn Tie.clearance(self) -> F64 { F64(@width + 1) / 2.0 }
 
 // A round lake, or a stretch of a wide river, with thin creeks that bend and fork. Each is short
 // for the water that it joins, or nearly, and many are about ten of their own widths long.

@@ -1,4 +1,5 @@
 import ./cleaning_model
+import ./samples { solid }
 import ./simplifying_model
 import ./tracing { Point }
 
@@ -29,7 +30,7 @@ test "a long segment's remoteness doesn't overflow" {
 
 test "a segment's cells are those whose insides it passes through" {
   (from, to) = (Cell { x: 7, y: 7 }, Cell { x: each(0..15), y: each(0..15) })
-  cells = Segment { from, to }.cells_within(Grid.filled_by(15, 15, (_, _) => true))
+  cells = Segment { from, to }.cells_within(solid(15, 15))
   expect cells.map(found => Set.of(found))
     == Set.of(cleaning_model.cells_between(from, to) + [from, to])
 }

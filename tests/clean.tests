@@ -2,11 +2,8 @@ import centerline {
   Cell, Cleaned, CleaningLimit, CleaningReport, Grid, MisplacedMark, PinOutsideShape, clean, find,
 }
 import ../model { Topology }
-
-fn cells(places: [(Int, Int)]) -> List<Cell> { places.map(((x, y)) => Cell { x, y }) }
-
-// Reads a picture whose rows are parted by slashes.
-fn picture(rows: Str) -> Grid { Grid.parse(rows.replace("/", "\n")) }
+import ../notation { cells, picture }
+import ../samples { solid }
 
 fn unchanged(grid: Grid) -> Cleaned { Cleaned { grid, report: CleaningReport {} } }
 
@@ -137,10 +134,8 @@ test "a hole that has a piece inside stays, unless that's a speck" {
     == Cleaned { grid: frame, report: CleaningReport { specks } }
 
   inside = List.filled_by(25, i => Cell { x: 1 + i % 5, y: 1 + i / 5 })
-  expect clean(scan, speck_limit: 1, pinhole_limit: 25) == Cleaned {
-    grid: Grid.filled_by(7, 7, (_, _) => true),
-    report: CleaningReport { specks, pinholes: [inside] },
-  }
+  expect clean(scan, speck_limit: 1, pinhole_limit: 25)
+    == Cleaned { grid: solid(7, 7), report: CleaningReport { specks, pinholes: [inside] } }
 }
 
 test "a mark in a gap stays as a hole" {

@@ -1,11 +1,11 @@
 import centerline { Branch, Cell, Centerline, Grid, NodeKind, Point, find }
 import ../model { Topology }
-import ../samples { Sample }
+import ../samples { Sample, solid }
 
 fn kinds(line: Centerline) -> List<NodeKind> { line.nodes.map(node => node.kind()) }
 
 test "a bar is one branch between two ends, and as wide as the bar" {
-  line = find(Grid.filled_by(9, 5, (_, _) => true))
+  line = find(solid(9, 5))
   expect kinds(line) == [:end, :end] and line.branches.size == 1
   branch = line.branches[0]
   expect branch.points.map(point => point.cell()) == List.filled_by(5, i => Cell { x: i + 2, y: 2 })
@@ -15,13 +15,13 @@ test "a bar is one branch between two ends, and as wide as the bar" {
 
 test "a thick bar's line is down its middle, and has its full width" {
   half = each(20, 50, 150)
-  line = find(Grid.filled_by(2 * half + 11, 2 * half + 1, (_, _) => true))
+  line = find(solid(2 * half + 11, 2 * half + 1))
   expect line.branches.map(branch => branch.points)
     == [List.filled_by(11, i => Point { x: half + i, y: half, clearance: F64(half + 1) })]
 }
 
 test "a solid 101 by 101 is a dot with a clearance of 51" {
-  line = find(Grid.filled_by(101, 101, (_, _) => true))
+  line = find(solid(101, 101))
   expect line.nodes.map(node => node.point) == [Point { x: 50, y: 50, clearance: 51.0 }]
 }
 

@@ -1,10 +1,9 @@
 // At any tolerance, the drawn lines meet only where they do at a tolerance of 0.
 
 import centerline { Cell, Grid, find }
-import ../samples
+import ../notation { cells }
+import ../samples { solid }
 import ../simplifying_model { false_meetings }
-
-fn cells(places: [(Int, Int)]) -> List<Cell> { places.map(((x, y)) => Cell { x, y }) }
 
 fn expect_no_false_meeting(shape: Grid, pins: [Cell]) {
   for tolerance in [3.0, 5.0, F64.infinity()] {
@@ -22,7 +21,7 @@ test "the segments between small holes don't cross" {
 
 test "a segment doesn't cross a step between two pins" {
   pins = cells([(6, 8), (4, 10), (8, 7), (7, 8), (8, 9)])
-  expect_no_false_meeting(Grid.filled_by(12, 11, (_, _) => true), pins)
+  expect_no_false_meeting(solid(12, 11), pins)
 }
 
 test "nor one from a junction to a pin" {

@@ -1,12 +1,9 @@
 import centerline { Cell, Centerline, Grid, WhiskerRatio, find, thin }
 import random
 import ../model
-import ../samples { Sample, Stroke, ways }
+import ../notation { ends, ways }
+import ../samples { Sample, Stroke }
 import ../slender_model { has_slender_run }
-
-fn ends(line: Centerline) -> List<Cell> {
-  line.nodes.filter(node => node.kind() == :end).map(node => node.point.cell())
-}
 
 fn bar_with_spur(spur: Int) -> Grid {
   Grid.filled_by(41, 19, (x, y) => y >= 12 or (x == 20 and y >= 12 - spur))

@@ -2,7 +2,8 @@
 
 import centerline { Cell, Grid, find, thin }
 import ../model
-import ../samples { ways }
+import ../notation { ways }
+import ../samples
 import ../slender_model { has_slender_run }
 
 test "a thin river keeps its line where it ends in a lake" {

@@ -1,8 +1,6 @@
 import centerline { Cell, Grid, PinOutsideShape, find, thin }
 import ../model
-import ../samples { Sample, Stroke }
-
-fn solid(width: Size, height: Size) -> Grid { Grid.filled_by(width, height, (_, _) => true) }
+import ../samples { Sample, Stroke, solid }
 
 expect "{thin(solid(9, 5))}" == """
   .........

@@ -1,9 +1,7 @@
 import centerline { Branch, Cell, Centerline, Grid, Tolerance, find }
-import ../samples { Stroke }
+import ../notation { picture }
+import ../samples { Stroke, solid }
 import ../simplifying_model { empty_cells_inside }
-
-// Reads a picture whose rows are parted by slashes.
-fn picture(rows: Str) -> Grid { Grid.parse(rows.replace("/", "\n")) }
 
 fn describe(branch: Branch) -> Text {
   places = branch.points.map(point => "({point.x}, {point.y})").join(" ")
@@ -15,7 +13,7 @@ fn branches(line: Centerline) -> List<Text> { line.branches.map(describe) }
 // The line of a solid 9 by 5, with pins at its top left and in its last column.
 fn pinned_block(last_y: Int, tolerance: Tolerance) -> Centerline {
   pins = [Cell { x: 0, y: 0 }, Cell { x: 8, y: last_y }]
-  find(Grid.filled_by(9, 5, (_, _) => true), pins, tolerance: tolerance)
+  find(solid(9, 5), pins, tolerance: tolerance)
 }
 
 test "a tolerance can't be negative or NaN" { expect Tolerance.of(each(-0.001, F64.nan())) is none }
