@@ -31,7 +31,7 @@ test "a hook of exactly the least length stays" {
   expect columns_cut(clearances, 0.501) == [0, 1, 2, 3]
 }
 
-test "it does at any ratio of a few decimal places" {
+test "a hook of exactly the least length stays at any ratio of a few decimal places" {
   // A longer end would rise too slowly to be a hook.
   for tie in ties().filter(tie => tie.length < tie.width - 1) {
     clearances = List.filled_by(tie.length + 1, x => {

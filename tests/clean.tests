@@ -82,7 +82,7 @@ test "a bridge can bring another piece near enough" {
     == bridged("#.../.#.#/..#./.#..", [(1, 1), (2, 2)])
 }
 
-test "that can join a dot that's beyond the limit of every piece, unless it's marked around" {
+test "a bridge can join a dot that's beyond the limit of every piece, unless it's marked around" {
   scan = picture("#....#/.#..../....../....../....#./.....#")
   expect clean(scan, gap_limit: 2).grid == picture("#...##/.#.###/..###./...#../....#./.....#")
   expect clean(scan, gap_limit: 2, marks: cells([(4, 0), (4, 1), (5, 1)])).grid

@@ -14,7 +14,7 @@ fn is_speck(cleaned: Cleaned, piece: [Cell]) -> Bool {
   cleaned.report.specks.any(speck => Set.of(speck) == Set.of(piece))
 }
 
-fn expect_rules_hold(job: Job) {
+fn expect_cleaning_keeps_rules(job: Job) {
   cleaned = clean(job)
   expect cleaned == cleaning_model.clean(job)
 
@@ -67,7 +67,9 @@ fn dirty_job(seed: u64) -> Job {
   }
 }
 
-test "cleaning keeps its rules on any scan" (seed: u64) { expect_rules_hold(dirty_job(seed)) }
+test "cleaning keeps its rules on any scan" (seed: u64) {
+  expect_cleaning_keeps_rules(dirty_job(seed))
+}
 
 test "cleaning keeps its rules on a scan that has pieces in holes" (seed: u64) {
   var job = dirty_job(seed)
@@ -79,7 +81,7 @@ test "cleaning keeps its rules on a scan that has pieces in holes" (seed: u64) {
 
   job.pins = samples.pins_in(job.scan, seed)
   job.marks.retain(mark => not job.scan.is_filled(mark.x, mark.y))
-  expect_rules_hold(job)
+  expect_cleaning_keeps_rules(job)
 }
 
 test "a piece is joined to nothing if each empty cell around it is marked" (seed: u64) {
@@ -94,7 +96,7 @@ test "a piece is joined to nothing if each empty cell around it is marked" (seed
 test "cleaning keeps its rules on every grid of 4 by 3" {
   (speck_limit, gap_limit) = (each(0, 1), each(0, 1))
   for bits in 0..1 << 12 {
-    expect_rules_hold(Job {
+    expect_cleaning_keeps_rules(Job {
       scan: samples.numbered(4, 3, bits),
       speck_limit,
       gap_limit,
@@ -131,16 +133,22 @@ fn chain_job(links: Int) -> Job {
 
 test "bridges and pinholes go on for as long as each leads to the other" {
   job = chain_job(5)
-  expect_rules_hold(job)
+  expect_cleaning_keeps_rules(job)
   expect model.pieces(clean(job).grid).size == 1 and clean(job).report.pinholes.size == 6
 }
 
-test "cleaning keeps its rules on such a chain with a few cells changed" (seed: u64) {
+test "cleaning keeps its rules on a chain of bridges and pinholes with a few cells changed" (
+  seed: u64,
+) {
   var rng = random.new(seed), job = chain_job(3)
   for _ in 0..rng.below(4) {
     job.scan.set(rng.below(job.scan.width), rng.below(job.scan.height), true)
   }
 
   job.marks.retain(mark => not job.scan.is_filled(mark.x, mark.y) and rng.below(20) > 0)
-  expect_rules_hold(Job { ..job, gap_limit: 2 + rng.below(4), pinhole_limit: 1 + rng.below(3) })
+  expect_cleaning_keeps_rules(Job {
+    ..job,
+    gap_limit: 2 + rng.below(4),
+    pinhole_limit: 1 + rng.below(3),
+  })
 }

@@ -19,12 +19,13 @@ test "the segments between small holes don't cross" {
   expect_no_false_meeting(shape, [])
 }
 
-test "a segment doesn't cross a step between two pins" {
+// No segment here has to be split. This only checks where thinning puts the lines.
+test "the lines to five close pins in a block stay apart at any tolerance" {
   pins = cells([(6, 8), (4, 10), (8, 7), (7, 8), (8, 9)])
   expect_no_false_meeting(solid(12, 11), pins)
 }
 
-test "nor one from a junction to a pin" {
+test "a segment doesn't cross the one from a junction to a pin" {
   shape = Grid.parse("""
     .......#####
     ......######

@@ -82,10 +82,18 @@ fn surrounded(shape: Grid, seed: u64) -> Grid {
   grid
 }
 
-test "so does a piece with others all around it" (sample: Sample, seed: u64, pin_seed: u64) {
+test "a piece with others all around it has the line that it has alone" (
+  sample: Sample,
+  seed: u64,
+  pin_seed: u64,
+) {
   expect_each_piece_as_if_alone(surrounded(sample.grid(), seed), pin_seed)
 }
 
-test "so does a fork with equal prongs" (fork_seed: u64, seed: u64, pin_seed: u64) {
+test "a fork with equal prongs among other pieces has the line that it has alone" (
+  fork_seed: u64,
+  seed: u64,
+  pin_seed: u64,
+) {
   expect_each_piece_as_if_alone(surrounded(samples.fork(fork_seed), seed), pin_seed)
 }

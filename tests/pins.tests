@@ -30,7 +30,7 @@ test "the line of a slanted bar with flat ends runs straight from pin to pin" {
   expect_one_segment(bar, from, to, 406.1)
 }
 
-test "so does that of one with round ends" {
+test "the line of a slanted bar with round ends runs straight from pin to pin" {
   bar = Grid.filled_by(321, 201, (x, y) => {
     is_within(Cell { x, y }, 50, Cell { x: 60, y: 60 }, Cell { x: 260, y: 140 })
   })
@@ -45,7 +45,7 @@ test "the line of any straight stroke runs down its middle, between the pins at 
   expect_line_down_bar(samples.bar(seed, most_width: each(20.0, 100.0)))
 }
 
-test "so does that of a narrow one, whose corners are near its pins" {
+test "the line of a narrow stroke runs down its middle, though its corners are near its pins" {
   for seed in 0..500 {
     expect_line_down_bar(samples.bar(u64(seed), most_width: 16.0))
   }

@@ -106,7 +106,7 @@ test "a clump at a junction is thinned once the whisker that it held is gone" {
     """)
 
   pins = [Cell { x: 2, y: 2 }, Cell { x: 7, y: 2 }, Cell { x: 6, y: 4 }]
-  expect_rules_hold(lines, pins, 3.0)
+  expect_pruning_keeps_rules(lines, pins, 3.0)
   expect thin(lines, pins).is_filled(6, 2) and not find(lines, pins, 3.0).grid.is_filled(6, 2)
 }
 
@@ -128,7 +128,7 @@ fn loose_cells_near(whole: Centerline, line: Centerline, near: Cell, distance: F
   cells
 }
 
-fn expect_rules_hold(shape: Grid, pins: [Cell], ratio: F64) {
+fn expect_pruning_keeps_rules(shape: Grid, pins: [Cell], ratio: F64) {
   whole = find(shape, pins, 0.0)
   line = find(shape, pins, ratio)
   expect whole.grid == thin(shape, pins)
@@ -166,7 +166,11 @@ fn expect_rules_hold(shape: Grid, pins: [Cell], ratio: F64) {
 
 test "pruning keeps its rules on any shape" (sample: Sample, seed: u64) {
   shape = sample.grid()
-  expect_rules_hold(shape, samples.pins_in(shape, seed), each(0.5, 1.0, 3.0, F64.infinity()))
+  expect_pruning_keeps_rules(
+    shape,
+    samples.pins_in(shape, seed),
+    each(0.5, 1.0, 3.0, F64.infinity()),
+  )
 }
 
 test "a ribbon with ragged edges becomes one line, which isn't eaten from its ends" (seed: u64) {
@@ -231,12 +235,15 @@ fn cells_beyond(whole: Grid, kept: Grid, steps: Int) -> List<Cell> {
   far.keys()
 }
 
-test "nothing that's pruned is far from the line that's left" (seed: u64) {
+test "nothing that's pruned from a long tree is far from the line that's left" (seed: u64) {
   expect_little_is_pruned(samples.tree(seed))
 }
 
-// Whatever one round of pruning does to the end of such a shape, the next can do to the new end.
-test "nor is it in a shape that repeats itself, and has spurs of about one width" (seed: u64) {
+// The shape repeats itself, and has spurs of about one width. So whatever one round of pruning does
+// to its end, the next can do to the new end.
+test "nothing that's pruned from a string of beads with spurs is far from the line that's left" (
+  seed: u64,
+) {
   var rng = random.new(seed)
   radius = 14 + rng.below(8)
   spacing = radius * (160 + rng.below(30)) / 100

@@ -28,7 +28,7 @@ test "a creek that's just slender keeps its line, however wide its river" {
   expect ways(find(river_with_creek(32), whisker_ratio: 2.0)) == ["(49, 82) to (350, 82)"]
 }
 
-test "one that's a cell shorter is pruned" {
+test "a creek that's one cell too short to be slender is pruned" {
   expect ways(find(river_with_creek(31))) == ["(49, 81) to (350, 81)"]
 }
 

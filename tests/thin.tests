@@ -54,7 +54,7 @@ test "a pin that isn't on the shape is refused" {
 expect "{PinOutsideShape { pin: Cell { x: 1, y: 2 } }}"
   == "the pin at (1, 2) isn't on a filled cell"
 
-fn expect_rules_hold(shape: Grid, pins: [Cell]) {
+fn expect_thinning_keeps_rules(shape: Grid, pins: [Cell]) {
   lines = thin(shape, pins)
   expect model.topology(lines) == model.topology(shape)
   expect pins.all(pin => lines.is_filled(pin.x, pin.y))
@@ -67,11 +67,13 @@ fn expect_rules_hold(shape: Grid, pins: [Cell]) {
 
 test "thinning keeps its rules on any shape" (sample: Sample, seed: u64) {
   shape = sample.grid()
-  expect_rules_hold(shape, samples.pins_in(shape, seed))
+  expect_thinning_keeps_rules(shape, samples.pins_in(shape, seed))
 }
 
 test "thinning keeps its rules on every grid of 4 by 3" {
-  for bits in 0..1 << 12 { expect_rules_hold(samples.numbered(4, 3, bits), []) }
+  for bits in 0..1 << 12 {
+    expect_thinning_keeps_rules(samples.numbered(4, 3, bits), [])
+  }
 }
 
 test "a river that widens has a line along it, whether it's an odd or an even number of cells wide" {

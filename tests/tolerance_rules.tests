@@ -9,7 +9,7 @@ import ../simplifying_model { Fraction, squared_distance_to_segment }
 // away. The last is more than any shape's size.
 const tolerances = [1, 5, 6, 10, 12, 20, 30, 10_000]
 
-fn expect_rules_hold(shape: Grid, pins: [Cell], ratio: F64) {
+fn expect_tolerance_keeps_rules(shape: Grid, pins: [Cell], ratio: F64) {
   whole = find(shape, pins, ratio)
   for tenths in tolerances {
     line = find(shape, pins, ratio, F64(tenths) / 10.0)
@@ -62,19 +62,25 @@ fn length_of(points: [Point]) -> F64 {
 
 test "a tolerance keeps its rules on any shape" (sample: Sample, seed: u64, is_pruned: Bool) {
   shape = sample.grid()
-  expect_rules_hold(shape, samples.pins_in(shape, seed), if is_pruned { 1.0 } else { 0.0 })
+  expect_tolerance_keeps_rules(
+    shape,
+    samples.pins_in(shape, seed),
+    if is_pruned { 1.0 } else { 0.0 },
+  )
 }
 
 test "a tolerance keeps its rules on a long tree" (seed: u64) {
-  expect_rules_hold(samples.tree(seed), [], 1.0)
+  expect_tolerance_keeps_rules(samples.tree(seed), [], 1.0)
 }
 
 // Few of these have segments that would meet, so this always tries enough to have several.
 test "a tolerance keeps its rules where lines run close together" {
   (shape, pins) = samples.crowd(u64(each(0..600)))
-  expect_rules_hold(shape, pins, 1.0)
+  expect_tolerance_keeps_rules(shape, pins, 1.0)
 }
 
 test "a tolerance keeps its rules on every grid of 4 by 3" {
-  for bits in 0..1 << 12 { expect_rules_hold(samples.numbered(4, 3, bits), [], 0.0) }
+  for bits in 0..1 << 12 {
+    expect_tolerance_keeps_rules(samples.numbered(4, 3, bits), [], 0.0)
+  }
 }
