@@ -1,5 +1,6 @@
 import centerline { Branch, Cell, Centerline, Grid, NodeKind, Point, find }
 import ../model { Topology }
+import ../notation { cells }
 import ../samples { Sample, solid }
 
 fn kinds(line: Centerline) -> List<NodeKind> { line.nodes.map(node => node.kind()) }
@@ -20,6 +21,17 @@ test "a thick bar's line is down its middle, and has its full width" {
     == [List.filled_by(11, i => Point { x: half + i, y: half, clearance: F64(half + 1) })]
 }
 
+test "a slanted band's widths can be about one too few" {
+  // The band is about 9 wide.
+  band = Grid.filled_by(141, 61, (x, y) => (3 * x - 7 * y).abs() <= 34)
+  branches = find(band, cells([(0, 0), (140, 60)])).branches
+  expect branches.map(branch => branch.points.size) == [141]
+
+  inner = branches[0].points.filter(point => 20 <= point.x <= 120)
+  widths = inner.map(point => point.width().round_to(1))
+  expect widths.min() == 7.9 and widths.max() == 9.0
+}
+
 test "a solid 101 by 101 is a dot with a clearance of 51" {
   line = find(solid(101, 101))
   expect line.nodes.map(node => node.point) == [Point { x: 50, y: 50, clearance: 51.0 }]
@@ -31,9 +43,9 @@ test "a round blob of any size becomes one or two cells at its middle" {
   side = 2 * radius + 4
   disk =
     Grid.filled_by(side, side, (x, y) => (F64(x) - middle).hypot(F64(y) - middle) <= F64(radius))
-  cells = model.cells_where(find(disk).grid, true)
-  expect 1 <= cells.size <= 2
-  expect cells.all(cell => (F64(cell.x) - middle).hypot(F64(cell.y) - middle) <= 1.5)
+  left = model.cells_where(find(disk).grid, true)
+  expect 1 <= left.size <= 2
+  expect left.all(cell => (F64(cell.x) - middle).hypot(F64(cell.y) - middle) <= 1.5)
 }
 
 test "a Y is three branches at a junction" {
@@ -118,8 +130,8 @@ fn expect_graph_is_sound(shape: Grid, pins: [Cell], line: Centerline) {
   expect Set.of(line.nodes.filter(node => node.is_pinned).map(node => node.point.cell()))
     == Set.of(pins)
 
-  cells = points.map(point => point.cell()).sorted_by(cell => (cell.y, cell.x))
-  expect cells == model.cells_where(line.grid, true)
+  drawn = points.map(point => point.cell()).sorted_by(cell => (cell.y, cell.x))
+  expect drawn == model.cells_where(line.grid, true)
 
   empty = model.cells_where(shape, false)
   for point in points {

@@ -1,6 +1,6 @@
 // At any tolerance, the drawn lines meet only where they do at a tolerance of 0.
 
-import centerline { Cell, Grid, find }
+import centerline { Cell, Centerline, Grid, find }
 import ../notation { cells }
 import ../samples { solid }
 import ../simplifying_model { false_meetings }
@@ -12,11 +12,30 @@ fn expect_no_false_meeting(shape: Grid, pins: [Cell]) {
   }
 }
 
-test "the segments between small holes don't cross" {
+fn block_with_small_holes() -> Grid {
   holes = cells([(0, 4), (0, 7), (6, 11), (1, 12), (4, 13), (7, 13)])
-  shape = Grid.filled_by(17, 16, (x, y) => not holes.has(Cell { x, y }))
-  expect find(shape).branches.size == 9
-  expect_no_false_meeting(shape, [])
+  Grid.filled_by(17, 16, (x, y) => not holes.has(Cell { x, y }))
+}
+
+test "the segments between small holes don't cross" {
+  expect find(block_with_small_holes()).branches.size == 9
+  expect_no_false_meeting(block_with_small_holes(), [])
+}
+
+test "a segment that would cross another keeps the middle one of its points" {
+  (from, middle, to) = (Cell { x: 11, y: 9 }, Cell { x: 7, y: 5 }, Cell { x: 3, y: 10 })
+  whole = polylines(find(block_with_small_holes()))
+      .first_where(way => way.first() == from and way.last() == to)
+    else panic("there's such a branch")
+  expect whole.size == 13 and whole[6] == middle
+
+  drawn = polylines(find(block_with_small_holes(), tolerance: 5.0))
+  expect drawn.has([from, middle, to])
+  expect drawn.has(cells([(11, 9), (10, 9), (6, 13)]))
+}
+
+fn polylines(line: Centerline) -> List<List<Cell>> {
+  line.branches.map(branch => branch.points.map(point => point.cell()))
 }
 
 // No segment here has to be split. This only checks where thinning puts the lines.

@@ -1,6 +1,7 @@
 // Where the line to a pin runs.
 
 import centerline { Cell, Centerline, Grid, Point, find, thin }
+import ../model
 import ../samples { Bar }
 import ../simplifying_model { Fraction, squared_distance_to_segment }
 
@@ -67,6 +68,16 @@ test "the line to a pin on a slanted bank runs straight across to the middle" {
   // The river is 100 wide.
   expect way.points.size == 2 and way.points[0].cell() == pin
   expect 48.0 <= way.length() <= 52.0
+}
+
+test "thinning leaves no whiskers to the corners beside a pin at a narrow end" {
+  // The end has a bump at each corner, and one in its middle.
+  shape = Grid.filled_by(20, 9, (x, y) => x > 0 or y is 0 | 4 | 8)
+  expect thin(shape).is_filled(0, 0) and thin(shape).is_filled(0, 8)
+
+  pin = Cell { x: 0, y: 4 }
+  line = model.cells_where(thin(shape, [pin]), true)
+  expect line.has(pin) and line.all(cell => cell.y is 4 | 5)
 }
 
 test "a hair beside a pin isn't taken for the whisker to a corner" {

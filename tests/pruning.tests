@@ -1,7 +1,7 @@
 import centerline { Cell, Centerline, Grid, WhiskerRatio, find, thin }
 import random
 import ../model
-import ../notation { ends }
+import ../notation { ends, ways }
 import ../samples { Sample, Stroke }
 import ../slender_model { has_slender_run }
 
@@ -209,6 +209,17 @@ test "a star keeps each of its long arms, at any angle" (turn: u8) {
   expect arms.all(
     arm => tips.any(tip => (F64(tip.x) - arm.to.0).hypot(F64(tip.y) - arm.to.1) <= 4.0)
   )
+}
+
+test "a flat-ended crossbar of nearly four widths goes whole, unless the ratio is lower" {
+  cross = Grid.filled_by(57, 121, (x, y) => 21 <= x <= 35 or 53 <= y <= 67)
+  expect ways(find(cross)) == ["(28, 7) to (28, 113)"]
+  expect ways(find(cross, whisker_ratio: 0.9)) == [
+    "(28, 7) to (28, 60)",
+    "(7, 60) to (28, 60)",
+    "(28, 60) to (49, 60)",
+    "(28, 60) to (28, 113)",
+  ]
 }
 
 // A bar with five side branches, which are as thick as it is and stick out by `length`.

@@ -45,6 +45,14 @@ test "a creek that's kept doesn't take the place of the river's own line" {
     == ["(200, 1) to (200, 118)", "(200, 118) to (49, 120)", "(200, 118) to (350, 120)"]
 }
 
+test "a slender creek stays in place of the river's last stretch, if that's a shorter whisker" {
+  river = Grid.filled_by(400, 140, (_, y) => y >= 40)
+  expect ways(find(river)) == ["(49, 90) to (350, 90)"]
+
+  with_creek = Grid.filled_by(400, 140, (x, y) => y >= 40 or 79 <= x <= 81)
+  expect ways(find(with_creek)) == ["(80, 1) to (350, 90)"]
+}
+
 // A lake whose middle is at (250, 130), and whatever flows into it.
 fn lake_with(is_river: fn(Int, Int) -> Bool) -> Grid {
   Grid.filled_by(
@@ -89,6 +97,20 @@ test "a slender run may go up one twig and down another" {
       or ((x - 110).abs() <= 1 and (y - 130).abs() <= 19)
   )
   expect ways(find(shape)) == ["(110, 112) to (250, 130)"]
+}
+
+fn is_in_forked_river(x: Int, y: Int) -> Bool {
+  (60 <= x <= 249 and 129 <= y <= 131) or (99 <= x <= 101 and 110 <= y <= 130)
+}
+
+test "a short side stream goes where its river is short for a lake, unless it's pinned" {
+  expect ways(find(Grid.filled_by(500, 261, is_in_forked_river)))
+    == ["(100, 111) to (100, 129)", "(100, 129) to (61, 130)", "(100, 129) to (248, 130)"]
+
+  shape = lake_with(is_in_forked_river)
+  expect ways(find(shape)) == ["(61, 130) to (250, 130)"]
+  expect ways(find(shape, [Cell { x: 100, y: 111 }]))
+    == ["(100, 111) to (100, 129)", "(100, 129) to (61, 130)", "(100, 129) to (250, 130)"]
 }
 
 // This looks at all that's gone in the end, whichever rounds of whiskers and hooks took it.

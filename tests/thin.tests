@@ -1,5 +1,6 @@
 import centerline { Cell, Grid, PinOutsideShape, find, thin }
 import ../model
+import ../notation { cells, picture }
 import ../samples { Sample, Stroke, solid }
 
 expect "{thin(solid(9, 5))}" == """
@@ -49,6 +50,16 @@ test "a line runs out to a pin" {
 test "a pin that isn't on the shape is refused" {
   pin = each(Cell { x: 1, y: 0 }, Cell { x: -1, y: 0 }, Cell { x: 0, y: Int.max_value() })
   expect thin(Grid.parse("#."), [Cell { x: 0, y: 0 }, pin]) fails PinOutsideShape { pin }
+}
+
+test "of several pins that aren't on the shape, the first is named" {
+  expect find(picture("#.#"), cells([(0, 0), (5, 5), (1, 0)])) fails PinOutsideShape {
+    pin: Cell { x: 5, y: 5 },
+  }
+
+  expect find(picture("#.#"), cells([(0, 0), (1, 0), (5, 5)])) fails PinOutsideShape {
+    pin: Cell { x: 1, y: 0 },
+  }
 }
 
 expect "{PinOutsideShape { pin: Cell { x: 1, y: 2 } }}"
