@@ -54,7 +54,7 @@ internal fn find(line: Centerline) -> List<DeadEnd> {
     walk.awaited[base] -= 1
     is_middle = walk.awaited[base] == 0 and not line.nodes[base].is_pinned
     reach_back: Steps? = if is_middle {
-      farthest_tip[base].plus(line.branches[branch].steps())
+      farthest_tip[base].plus(Steps.along(line.branches[branch]))
     } else {
       none
     }
@@ -95,7 +95,7 @@ fn Walk.go_on_from(edit self, outer: Int, tip: Int, walked: Steps) {
 
   way = @line.branches[branch]
   base = if way.from == outer { way.to } else { way.from }
-  steps = walked.plus(way.steps())
+  steps = walked.plus(Steps.along(way))
   @under_way.push(Arrival { branch, base, outer, tip, steps }, arrives_sooner)
 }
 

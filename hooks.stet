@@ -5,7 +5,7 @@
 
 import ./slender_runs { Anchors }
 import ./tapers { taper_rise }
-import ./tracing { Centerline, Point }
+import ./tracing { Centerline, Point, Steps }
 
 // Returns the points of each hook that's shorter than `ratio` widths, from its tip inward.
 internal fn points_to_cut(line: Centerline, ratio: F64, anchors: Anchors) -> List<Point> {
@@ -39,7 +39,9 @@ fn size_to_cut(points: [Point], ratio: F64, anchors: Anchors) -> Int {
 fn hook_size(points: [Point], ratio: F64) -> Int {
   var root = 0, root_length = 0.0, best_excess = 0.0, length = 0.0
   for i in 1..points.size {
-    length += points[i].step_to(points[i - 1])
+    // Adding up Steps would round differently. Where two roots are equally good, that can choose
+    // the other, and so move the line's end by several cells.
+    length += Steps.between(points[i - 1], points[i]).length()
     excess = points[i].clearance - points[0].clearance - taper_rise * length
     if excess > best_excess { (root, root_length, best_excess) = (i, length, excess) }
   }

@@ -116,7 +116,7 @@ fn has_short_end(line: Centerline, dead_end: DeadEnd, ratio: F64) -> Bool {
   var reach = dead_end.reach
   for i in reverse 1..points.size {
     if is_short(reach, points[i], ratio) { return true }
-    reach = reach.without_step(points[i], points[i - 1])
+    reach = reach.minus(Steps.between(points[i], points[i - 1]))
   }
 
   false

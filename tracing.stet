@@ -35,13 +35,6 @@ pub fn Point.cell(self) -> Cell { Cell { x: @x, y: @y } }
 // center.
 pub fn Point.width(self) -> F64 { 2.0 * @clearance - 1.0 }
 
-fn Point.is_diagonal_to(self, other: Point) -> Bool { @x != other.x and @y != other.y }
-
-// The distance to a neighboring point.
-internal fn Point.step_to(self, other: Point) -> F64 {
-  if @is_diagonal_to(other) { 2.0.sqrt() } else { 1.0 }
-}
-
 pub fn Node.kind(self) -> NodeKind {
   match @branches.size {
     0 => :dot
@@ -73,31 +66,32 @@ pub fn Branch.length(self) -> F64 {
   steps.length() + slanted
 }
 
-// The steps of a branch that still has a point for each cell.
-internal fn Branch.steps(self) -> Steps {
-  var diagonal = 0
-  for i in 1..@points.size { diagonal += Int(@points[i].is_diagonal_to(@points[i - 1])) }
-
-  Steps { straight: @points.size - 1 - diagonal, diagonal }
-}
-
 // How many steps of each kind a way takes. Add these, and not their lengths, since rounding could
 // then make one of two equal ways the longer.
 internal data Steps { straight: Int = 0, diagonal: Int = 0 }
 
 // The step between two neighboring points.
 internal fn Steps.between(from: Point, to: Point) -> Steps {
-  if from.is_diagonal_to(to) { Steps { diagonal: 1 } } else { Steps { straight: 1 } }
+  diagonal = Int(from.x != to.x and from.y != to.y)
+  Steps { straight: 1 - diagonal, diagonal }
+}
+
+// The steps of a branch that still has a point for each cell.
+internal fn Steps.along(branch: Branch) -> Steps {
+  var steps = Steps {}
+  for i in 1..branch.points.size {
+    steps = steps.plus(Steps.between(branch.points[i - 1], branch.points[i]))
+  }
+
+  steps
 }
 
 internal fn Steps.plus(self, other: Steps) -> Steps {
   Steps { straight: @straight + other.straight, diagonal: @diagonal + other.diagonal }
 }
 
-// What's left of a way after its step between two neighboring points.
-internal fn Steps.without_step(self, from: Point, to: Point) -> Steps {
-  diagonal = Int(from.is_diagonal_to(to))
-  Steps { straight: @straight - (1 - diagonal), diagonal: @diagonal - diagonal }
+internal fn Steps.minus(self, other: Steps) -> Steps {
+  Steps { straight: @straight - other.straight, diagonal: @diagonal - other.diagonal }
 }
 
 internal fn Steps.length(self) -> F64 { F64(@straight) + F64(@diagonal) * 2.0.sqrt() }

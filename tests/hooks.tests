@@ -1,5 +1,6 @@
 import centerline { Cell, Grid, find, thin }
 import ../model
+import ../notation { ends }
 
 // Where a cell is along and across a line through the middle of a grid of 51 by 51.
 fn turned(x: Int, y: Int, degrees: Int) -> (F64, F64) {
@@ -86,4 +87,25 @@ test "a dead end that's only long enough with its hook goes" {
 
   expect thin(shape).is_filled(40, tip)
   expect find(shape).branches.size == if tip == 8 { 3 } else { 1 }
+}
+
+test "a hook with two equally good roots keeps the one that a running sum of floats chooses" {
+  // From (11, 6) to (7, 6), the clearance rises just as in a taper. Counting steps would choose
+  // (7, 6).
+  shape = Grid.parse("""
+    #######.......
+    #########.....
+    ###########...
+    ##############
+    ##############
+    ##############
+    ##############
+    ##############
+    ##############
+    ###########..#
+    .#########....
+    """)
+
+  pin = Cell { x: 0, y: 3 }
+  expect ends(find(shape, [pin])) == [pin, Cell { x: 11, y: 6 }]
 }
