@@ -7,6 +7,7 @@ part proofs/points
 import ./cleaning
 import ./cleaning_rules { are_whole_pieces, is_misplaced, reports_every_change }
 import ./clearance
+import ./graph
 import ./graph_rules { draws_its_grid, is_measured, is_on, marks_pins, spot, takes_clearances_from }
 import ./grid
 import ./leads
@@ -14,16 +15,15 @@ import ./pruning
 import ./simplifying
 import ./thinning
 import ./topology
-import ./tracing
 
 pub type Cell = grid.Cell
 pub type Grid = grid.Grid
 pub type PictureError = grid.PictureError
-pub type Centerline = tracing.Centerline
-pub type Node = tracing.Node
-pub type NodeKind = tracing.NodeKind
-pub type Branch = tracing.Branch
-pub type Point = tracing.Point
+pub type Centerline = graph.Centerline
+pub type Node = graph.Node
+pub type NodeKind = graph.NodeKind
+pub type Branch = graph.Branch
+pub type Point = graph.Point
 pub type Cleaned = cleaning.Cleaned
 pub type CleaningReport = cleaning.CleaningReport
 

@@ -1,6 +1,7 @@
 // Finds the branches that lead nowhere: to no loop and to no pin.
 
-import ./tracing { Centerline, Point, Steps }
+import ./graph { Centerline, Point }
+import ./lengths { Steps }
 
 // A branch that hangs from the node `base`. Beyond its other node, `outer`, there are only more
 // dead ends. Its reach is the steps of the way from its base to the farthest tip.

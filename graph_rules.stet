@@ -2,10 +2,10 @@
 
 part proofs/graph_pieces
 
+import ./graph { Branch, Centerline, Node, Point }
 import ./grid { Grid }
 import ./neighborhood { is_linked, link_count, offset }
 import ./topology { has_groups, keeps_colors_apart, shows_color, shows_colors, touches }
-import ./tracing { Branch, Centerline, Node, Point }
 
 // Whether the nodes and branches draw exactly the cells of the line's grid.
 internal spec fn draws_its_grid(line: Centerline) -> Bool {

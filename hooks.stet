@@ -3,9 +3,10 @@
 // A hook is a whisker with no junction to show where it starts. What marks it is how fast the
 // clearance falls, which along a real line is no faster than in a taper.
 
+import ./graph { Centerline, Point }
+import ./lengths { Steps }
 import ./slender_runs { Anchors }
 import ./tapers { taper_rise }
-import ./tracing { Centerline, Point, Steps }
 
 // Returns the points of each hook that's shorter than `ratio` widths, from its tip inward.
 internal fn points_to_cut(line: Centerline, ratio: F64, anchors: Anchors) -> List<Point> {
@@ -46,5 +47,5 @@ fn hook_size(points: [Point], ratio: F64) -> Int {
     if excess > best_excess { (root, root_length, best_excess) = (i, length, excess) }
   }
 
-  if tracing.is_under(root_length, ratio, points[root].width()) { root } else { 0 }
+  if lengths.is_under(root_length, ratio, points[root].width()) { root } else { 0 }
 }

@@ -1,6 +1,6 @@
 import ./exact_ties { ties }
+import ./graph { Branch, Node }
 import ./samples { solid }
-import ./tracing { Branch, Node }
 
 // Returns the columns that are cut from a level line with these clearances and two loose ends.
 fn columns_cut(clearances: [F64], ratio: F64) -> List<Int> {

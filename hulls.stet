@@ -4,8 +4,8 @@
 // order settles a tie. A winding line is split at each of its turns, and looking at all its points
 // every time would take minutes.
 
+import ./graph { Point }
 import ./segments { Segment }
-import ./tracing { Point }
 
 const shortest_span = 32
 

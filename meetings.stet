@@ -1,8 +1,8 @@
 // Finds the segments of a drawing that cross, touch or overlap, where their cells' lines don't.
 
+import ./graph { Point }
 import ./grid { Cell, Grid }
 import ./segments { Segment }
-import ./tracing { Point }
 
 // A segment is only compared with those that pass through the same tiles, of so many cells square.
 const tile_side = 4

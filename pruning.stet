@@ -1,14 +1,16 @@
 // Cuts off whiskers: dead ends that are short for the shape's width at their junction.
 
 import ./dead_ends { DeadEnd }
+import ./graph { Centerline, Point }
 import ./graph_rules { draws_its_grid, marks_pins, takes_clearances_from }
 import ./grid { Grid }
 import ./hooks
+import ./lengths { Steps }
 import ./neighborhood { Neighborhood }
 import ./slender_runs { Anchors }
 import ./thinning
 import ./topology { is_reduction, keeps_pins }
-import ./tracing { Centerline, Point, Steps }
+import ./tracing
 
 // Traces thinned lines and prunes them, until they're both thin and free of whiskers.
 internal fn prune(
@@ -123,7 +125,7 @@ fn has_short_end(line: Centerline, dead_end: DeadEnd, ratio: F64) -> Bool {
 }
 
 fn is_short(reach: Steps, from: Point, ratio: F64) -> Bool {
-  tracing.is_under(reach.length(), ratio, from.width())
+  lengths.is_under(reach.length(), ratio, from.width())
 }
 
 // Whatever chose the points, each can only go as the unpinned last cell of a line.

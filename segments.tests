@@ -1,7 +1,7 @@
 import ./cleaning_model
+import ./graph { Point }
 import ./samples { solid }
 import ./simplifying_model
-import ./tracing { Point }
 
 fn from_origin(x: Int, y: Int) -> Segment {
   Segment { from: Cell { x: 0, y: 0 }, to: Cell { x, y } }

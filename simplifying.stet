@@ -1,6 +1,7 @@
 // Gives branches fewer points, by the method of Ramer, Douglas and Peucker, and then keeps more
 // where their segments would meet.
 
+import ./graph { Centerline, Point }
 import ./grid { Cell, Grid }
 import ./hulls { Hulls }
 import ./meetings { Drawing }
@@ -8,7 +9,6 @@ import ./segments { Segment }
 import ./simplifying_rules {
   are_at, may_join, may_keep_just, simplifies, simplifies_branch, simplifies_points,
 }
-import ./tracing { Centerline, Point }
 
 internal fn simplify(edit line: Centerline, shape: Grid, tolerance: F64) {
   proved require every branch in line.branches { branch.points.size >= 2 }

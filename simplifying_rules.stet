@@ -1,7 +1,7 @@
 // The terms of what's proved about a tolerance.
 
+import ./graph { Branch, Centerline, Point }
 import ./grid { Cell, Grid }
-import ./tracing { Branch, Centerline, Point }
 
 // Whether a line is `whole`, less only points that the tolerance and the shape allow it to drop.
 internal spec fn simplifies(

@@ -4,9 +4,10 @@
 // anything is pruned, or a run could go a piece at a time: first its hook, and then the rest.
 
 import ./dead_ends
+import ./graph { Centerline, Point }
 import ./grid { Grid }
+import ./lengths { Steps }
 import ./neighborhood { neighbors }
-import ./tracing { Centerline, Point, Steps }
 
 // How many of its greatest widths long a slender run is, at a ratio of 1.
 const least_widths = 10.0
@@ -21,7 +22,7 @@ fn Run.plus(self, other: Run) -> Run {
 }
 
 fn Run.is_slender(self, ratio: F64) -> Bool {
-  not tracing.is_under(@steps.length(), ratio, least_widths * @width)
+  not lengths.is_under(@steps.length(), ratio, least_widths * @width)
 }
 
 // Walks in along the dead ends. Wherever a step completes a slender run, this anchors the cell that

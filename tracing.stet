@@ -2,103 +2,14 @@
 
 part proofs/traced_links
 
+import ./graph { Branch, Centerline, Node, Point }
 import ./graph_rules {
   are_apart, draws_its_grid, has_every_link, has_step, is_drawn, is_link, is_measured, is_on,
   is_polyline, joins_its_nodes, lists_its_branches, marks_pins, never_returns, passes,
   share_no_cell, spot, takes_clearances_from,
 }
-import ./grid { Cell, Grid }
+import ./grid { Grid }
 import ./neighborhood { Neighborhood, around, has_link, is_linked, link_count, neighbors, offset }
-
-// The same lines twice: as cells in a grid of the shape's size, and as a graph. Each filled cell is
-// either one node, or an inner point of one branch, unless a tolerance dropped that point.
-pub data Centerline { grid: Grid, nodes: List<Node>, branches: List<Branch> }
-
-// A cell of the centerline. Its clearance is the distance from its center to the center of the
-// nearest cell that's empty in the shape, so it's at least 1.
-pub data Point { x: Int, y: Int, clearance: F64 }
-
-// A place where branches meet or stop. `branches` has their positions in the Centerline's list, and
-// has a branch twice if both of its ends are here.
-pub data Node { point: Point, is_pinned: Bool, branches: List<Int> }
-
-// A waypoint is a pin in the middle of a line, or the first cell of a ring that has no other node.
-pub type NodeKind = dot | end | waypoint | junction
-
-// A polyline between two nodes, given by their positions in the Centerline's list. It has both
-// nodes' points, and one for each cell on the way that a tolerance didn't drop.
-pub data Branch { from: Int, to: Int, points: List<Point> }
-
-pub fn Point.cell(self) -> Cell { Cell { x: @x, y: @y } }
-
-// How many cells wide the shape is here. An empty cell's edge is half a cell nearer than its
-// center.
-pub fn Point.width(self) -> F64 { 2.0 * @clearance - 1.0 }
-
-pub fn Node.kind(self) -> NodeKind {
-  match @branches.size {
-    0 => :dot
-    1 => :end
-    2 => :waypoint
-    else => :junction
-  }
-}
-
-internal fn Node.is_loose_end(self) -> Bool { @kind() == :end and not @is_pinned }
-
-// The sum of the straight distances from each point to the next.
-pub fn Branch.length(self) -> F64 {
-  // Runs along a row, a column or a diagonal are counted in steps, so that rounding doesn't make
-  // their length depend on how many points they have.
-  var steps = Steps {}, slanted = 0.0
-  for i in 1..@points.size {
-    columns = (@points[i].x - @points[i - 1].x).abs()
-    rows = (@points[i].y - @points[i - 1].y).abs()
-    if columns == rows {
-      steps.diagonal += rows
-    } else if columns == 0 or rows == 0 {
-      steps.straight += columns + rows
-    } else {
-      slanted += F64(columns).hypot(F64(rows))
-    }
-  }
-
-  steps.length() + slanted
-}
-
-// How many steps of each kind a way takes. Add these, and not their lengths, since rounding could
-// then make one of two equal ways the longer.
-internal data Steps { straight: Int = 0, diagonal: Int = 0 }
-
-// The step between two neighboring points.
-internal fn Steps.between(from: Point, to: Point) -> Steps {
-  diagonal = Int(from.x != to.x and from.y != to.y)
-  Steps { straight: 1 - diagonal, diagonal }
-}
-
-// The steps of a branch that still has a point for each cell.
-internal fn Steps.along(branch: Branch) -> Steps {
-  var steps = Steps {}
-  for i in 1..branch.points.size {
-    steps = steps.plus(Steps.between(branch.points[i - 1], branch.points[i]))
-  }
-
-  steps
-}
-
-internal fn Steps.plus(self, other: Steps) -> Steps {
-  Steps { straight: @straight + other.straight, diagonal: @diagonal + other.diagonal }
-}
-
-internal fn Steps.minus(self, other: Steps) -> Steps {
-  Steps { straight: @straight - other.straight, diagonal: @diagonal - other.diagonal }
-}
-
-internal fn Steps.length(self) -> F64 { F64(@straight) + F64(@diagonal) * 2.0.sqrt() }
-
-// Whether a length is less than so many widths. This divides, because a quotient of exactly 2.2
-// rounds just as a caller's 2.2 did, where their 2.2 times 25 is over 55.
-internal fn is_under(length: F64, ratio: F64, width: F64) -> Bool { length / width < ratio }
 
 // Makes a node of each pin, and of each cell that hasn't exactly two links, and follows the links
 // between them.
