@@ -18,7 +18,7 @@ internal fn squared_clearances(shape: Grid) -> List<Int> {
   for y in -1..shape.height + 1 {
     invariant every at in (y + 1) * stride..distances.size { distances[at] == columns[at] }
 
-    start = shape.index_of(-1, y)
+    start = shape.position_of(-1, y)
     spec before = distances
     spread_along_row(edit distances[start..start + stride])
     proof row_is_finished(shape, columns, before, distances, y)

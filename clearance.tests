@@ -6,7 +6,7 @@ import ./samples { Sample, solid }
 test "the grid's own edge limits a clearance" {
   shape = solid(7, 5)
   squared = squared_clearances(shape)
-  expect List.filled_by(7, x => squared[shape.index_of(x, 2)]) == [1, 4, 9, 9, 9, 4, 1]
+  expect List.filled_by(7, x => squared[shape.position_of(x, 2)]) == [1, 4, 9, 9, 9, 4, 1]
 }
 
 test "each clearance is the distance to the nearest empty cell" (sample: Sample) {
@@ -14,7 +14,8 @@ test "each clearance is the distance to the nearest empty cell" (sample: Sample)
   squared = squared_clearances(shape)
   empty = model.cells_where(shape, false)
   for cell in model.cells_where(shape, true) {
-    expect squared[shape.index_of(cell.x, cell.y)] == model.squared_distance_to_nearest(cell, empty)
+    expect squared[shape.position_of(cell.x, cell.y)]
+      == model.squared_distance_to_nearest(cell, empty)
   }
 }
 
@@ -27,7 +28,7 @@ test "a thick shape's clearance is to its nearest edge or pinhole" (seed: u64) {
   for y in 0..height {
     for x in 0..width {
       edges = [Cell { x: -1, y }, Cell { x: width, y }, Cell { x, y: -1 }, Cell { x, y: height }]
-      expect squared[shape.index_of(x, y)]
+      expect squared[shape.position_of(x, y)]
         == model.squared_distance_to_nearest(Cell { x, y }, holes + edges)
     }
   }

@@ -44,7 +44,7 @@ internal fn find(line: Centerline) -> List<DeadEnd> {
   }
 
   for index, node in line.nodes {
-    walk.go_on_from(index, tip: line.grid.index_of(node.point.x, node.point.y), walked: Steps {})
+    walk.go_on_from(index, tip: line.grid.position_of(node.point.x, node.point.y), walked: Steps {})
   }
 
   var found = List<DeadEnd>(), farthest_tip = List.filled(line.nodes.size, Steps {})
@@ -68,8 +68,8 @@ internal fn find(line: Centerline) -> List<DeadEnd> {
   found
 }
 
-// A dead end that the walk is coming along. `tip` is where its farthest tip is in the grid's cells,
-// which are in reading order, and `steps` lead from there to its base.
+// A dead end that the walk is coming along. `tip` is the position of its farthest tip, so tips
+// compare in reading order, and `steps` lead from there to its base.
 type Arrival { branch: Int, base: Int, outer: Int, tip: Int, steps: Steps }
 
 type Walk {

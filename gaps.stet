@@ -65,7 +65,7 @@ fn Bridger.gaps_from(edit self, grid: Grid, fresh: [Int]) -> List<Int> {
     (from, piece) = (grid.cell_at(at), @pieces.piece_of(at))
     for y in max(from.y - reach, 0)..min(from.y + reach + 1, grid.height) {
       for x in max(from.x - reach, 0)..min(from.x + reach + 1, grid.width) {
-        if not @pieces.is_in_another(grid.index_of(x, y), piece) { continue }
+        if not @pieces.is_in_another(grid.position_of(x, y), piece) { continue }
         list_gap(edit gap, grid, @marks, from, Cell { x, y })
         for between in gap {
           if not replace(edit @is_found[between], true) { found.push(between) }
@@ -93,7 +93,7 @@ fn list_gap(edit gap: List<Int>, grid: Grid, marks: Grid, from: Cell, to: Cell) 
     (columns_crossed, rows_crossed) = next_cell(columns, rows, columns_crossed, rows_crossed)
     if columns_crossed >= columns and rows_crossed >= rows { return }
 
-    at = grid.index_of(from.x + across * columns_crossed, from.y + down * rows_crossed)
+    at = grid.position_of(from.x + across * columns_crossed, from.y + down * rows_crossed)
     if grid.cells[at] or marks.cells[at] {
       gap.clear()
       return

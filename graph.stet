@@ -11,14 +11,14 @@ pub data Centerline { grid: Grid, nodes: List<Node>, branches: List<Branch> }
 // nearest cell that's empty in the shape, so it's at least 1.
 pub data Point { x: Int, y: Int, clearance: F64 }
 
-// A place where branches meet or stop. `branches` has their positions in the Centerline's list, and
+// A place where branches meet or stop. `branches` has their indexes in the Centerline's list, and
 // has a branch twice if both of its ends are here.
 pub data Node { point: Point, is_pinned: Bool, branches: List<Int> }
 
 // A waypoint is a pin in the middle of a line, or the first cell of a ring that has no other node.
 pub type NodeKind = dot | end | waypoint | junction
 
-// A polyline between two nodes, given by their positions in the Centerline's list. It has both
+// A polyline between two nodes, given by their indexes in the Centerline's list. It has both
 // nodes' points, and one for each cell on the way that a tolerance didn't drop.
 pub data Branch { from: Int, to: Int, points: List<Point> }
 

@@ -39,7 +39,7 @@ spec fn paints_nodes(line: Centerline, colors: [Int]) -> Bool {
     and every branch in line.branches { colors.get(branch.from) == colors.get(branch.to) }
 }
 
-// Where a point is in a grid's cells.
+// The position of a point's cell.
 internal spec fn spot(grid: Grid, point: Point) -> Int {
   opaque
 

@@ -1,6 +1,9 @@
 // A rectangle of filled and empty cells.
+//
+// Throughout the package, a cell's *position* is where it is in a grid's `cells`, and is often
+// called `at`. A place in any other list is an *index*.
 
-// A position in a grid. x counts columns from the left and y counts rows from the top, both from 0.
+// x counts columns from the left and y counts rows from the top, both from 0.
 pub data Cell { x: Int, y: Int }
 
 // Everything outside a grid counts as empty.
@@ -84,14 +87,14 @@ Grid is Shown {
 pub fn Grid.is_filled(self, x: Int, y: Int) -> Bool {
   claim result == @has(x, y)
 
-  0 <= x < @width and 0 <= y < @height and @cells[@index_of(x, y)]
+  0 <= x < @width and 0 <= y < @height and @cells[@position_of(x, y)]
 }
 
 // Fills or empties a cell, which has to be inside the grid.
 pub fn Grid.set(edit self, x: Int, y: Int, is_filled: Bool) {
   require 0 <= x < @width, 0 <= y < @height
 
-  @cells[@index_of(x, y)] = is_filled
+  @cells[@position_of(x, y)] = is_filled
 }
 
 // Whether a cell is inside the grid.
@@ -113,7 +116,7 @@ internal fn Grid.with_just(self, cells: [Cell]) -> Grid {
   chosen
 }
 
-// Fills or empties some positions in `cells`, which can't be in the frame.
+// Fills or empties the cells at some positions, which can't be in the frame.
 internal fn Grid.set_all(edit self, positions: [Int], is_filled: Bool) {
   require positions.all(at => @is_within_frame(at))
   claim every at, cell in @cells {
@@ -127,13 +130,12 @@ internal fn Grid.set_all(edit self, positions: [Int], is_filled: Bool) {
   for at in positions { @cells[at] = is_filled }
 }
 
-internal fn Grid.is_within_frame(self, index: Int) -> Bool {
-  claim result == @is_own(index)
+internal fn Grid.is_within_frame(self, at: Int) -> Bool {
+  claim result == @is_own(at)
 
-  @stride() <= index < @cells.size - @stride() and 1 <= index % @stride() <= @width
+  @stride() <= at < @cells.size - @stride() and 1 <= at % @stride() <= @width
 }
 
-// The positions in `cells` of those that are filled.
 internal fn Grid.filled_positions(self) -> List<Int> {
   var positions = List<Int>()
   for at, is_filled in @cells {
@@ -143,14 +145,14 @@ internal fn Grid.filled_positions(self) -> List<Int> {
   positions
 }
 
-internal fn Grid.clear(edit self, index: Int) { @cells[index] = false }
+internal fn Grid.clear(edit self, at: Int) { @cells[at] = false }
 
 // The distance in `cells` from a cell to the one below it.
 internal fn Grid.stride(self) -> Int { @width + 2 }
 
-internal fn Grid.index_of(self, x: Int, y: Int) -> Int { (y + 1) * @stride() + x + 1 }
+internal fn Grid.position_of(self, x: Int, y: Int) -> Int { (y + 1) * @stride() + x + 1 }
 
-// `index_of` and `is_filled` for proofs, whose numbers have no limit.
+// `position_of` and `is_filled` for proofs, whose numbers have no limit.
 internal spec fn Grid.position(self, x: Int, y: Int) -> Int { (y + 1) * (@width + 2) + x + 1 }
 
 internal spec fn Grid.has(self, x: Int, y: Int) -> Bool {
@@ -158,12 +160,12 @@ internal spec fn Grid.has(self, x: Int, y: Int) -> Bool {
 }
 
 // `is_within_frame` for proofs.
-internal spec fn Grid.is_own(self, index: Int) -> Bool {
-  @width + 2 <= index < @cells.size - (@width + 2) and 1 <= index % (@width + 2) <= @width
+internal spec fn Grid.is_own(self, at: Int) -> Bool {
+  @width + 2 <= at < @cells.size - (@width + 2) and 1 <= at % (@width + 2) <= @width
 }
 
-internal fn Grid.cell_at(self, index: Int) -> Cell {
-  Cell { x: index % @stride() - 1, y: index / @stride() - 1 }
+internal fn Grid.cell_at(self, at: Int) -> Cell {
+  Cell { x: at % @stride() - 1, y: at / @stride() - 1 }
 }
 
 internal spec fn Grid.area(self) -> Int { @cells.count(is_filled => is_filled) }

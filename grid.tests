@@ -19,7 +19,7 @@ test "setting a cell changes that cell alone" {
   grid.set(x, y, true)
   expect grid == Grid.filled_by(3, 2, (other_x, other_y) => other_x == x and other_y == y)
   expect grid.cells.count(is_filled => is_filled) == 1
-  expect grid.cell_at(grid.index_of(x, y)) == Cell { x, y }
+  expect grid.cell_at(grid.position_of(x, y)) == Cell { x, y }
 
   grid.set(x, y, false)
   expect grid == Grid.new(3, 2)

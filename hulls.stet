@@ -36,7 +36,7 @@ internal fn Hulls.of(points: [Point]) -> Hulls {
   Hulls { levels }
 }
 
-// Returns some of the positions in `start..end`, which include all the corners of their hull.
+// Returns some of the indexes in `start..end`, which include all the corners of their hull.
 internal fn Hulls.outer_points(self, start: Size, end: Size) -> List<Int> {
   claim every i in result { start <= i < end }
 
@@ -76,21 +76,21 @@ fn Level.add_corners(self, start: Int, edit found: List<Int>) {
   for i in @corners[start / @span] { found.push(start + i) }
 }
 
-// Returns those of two or more positions whose points are the corners of their hull, by Andrew's
+// Returns those of two or more indexes whose points are the corners of their hull, by Andrew's
 // monotone chain.
-fn corners(points: [Point], positions: [Int]) -> List<Int> {
-  claim every i in result { positions.has(i) }
+fn corners(points: [Point], indexes: [Int]) -> List<Int> {
+  claim every i in result { indexes.has(i) }
 
-  downward = positions.sorted_by(i => (points[i].y, points[i].x))
+  downward = indexes.sorted_by(i => (points[i].y, points[i].x))
   one_side(points, downward) + one_side(points, downward.reversed())
 }
 
 // Leaves out the last corner, which is the first of the other side.
-fn one_side(points: [Point], positions: [Int]) -> List<Int> {
-  claim every i in result { positions.has(i) }
+fn one_side(points: [Point], indexes: [Int]) -> List<Int> {
+  claim every i in result { indexes.has(i) }
 
   var side = List<Int>()
-  for next in positions {
+  for next in indexes {
     while side is [.., a, b] and not turns_left(points[a], points[b], points[next]) {
       _ = side.pop()
     }

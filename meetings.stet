@@ -7,7 +7,7 @@ import ./segments { Segment }
 // A segment is only compared with those that pass through the same tiles, of so many cells square.
 const tile_side = 4
 
-// A segment that stands for a branch's points from position `first` to `last`. It strays if it
+// A segment that stands for a branch's points from index `first` to `last`. It strays if it
 // misses any of them.
 internal data Stroke { segment: Segment, branch: Int, first: Int, last: Int, strays: Bool }
   where first < last
@@ -15,7 +15,7 @@ internal data Stroke { segment: Segment, branch: Int, first: Int, last: Int, str
 internal type Drawing {
   shape: read Grid,
 
-  // All that were ever drawn. The lists below have positions in this one.
+  // All that were ever drawn. The lists below have indexes in this one.
   strokes: List<Stroke> = [],
 
   // For each tile in reading order, the strokes in it that haven't been erased.
@@ -30,7 +30,7 @@ internal fn Drawing.new(shape: Grid) -> Drawing {
   Drawing { shape, tiles: List.filled(count, []) }
 }
 
-// Draws segments between the points of a branch that are at some positions.
+// Draws segments between the points of a branch that are at some indexes.
 internal fn Drawing.draw(edit self, branch: Int, points: [Point], kept: [Int]) {
   for i in 1..kept.size {
     (first, last) = (kept[i - 1], kept[i])

@@ -134,7 +134,7 @@ fn remove_loose_ends(edit grid: Grid, pins: Grid, points: [Point]) {
   claim grid.area() == (old grid).area() - points.size
 
   for point in points {
-    at = grid.index_of(point.x, point.y)
+    at = grid.position_of(point.x, point.y)
     is_loose_end = Neighborhood.of(grid, at).links().count_ones() == 1 and not pins.cells[at]
     if not (is_loose_end and topology.remove_if_simple(edit grid, at)) {
       panic("pruning chose a cell that isn't a loose end")

@@ -59,7 +59,7 @@ fn segments_to_bar(
   barred
 }
 
-// Returns the positions of the points that stay, in order. No segment between them is barred.
+// Returns the indexes of the points that stay, in order. No segment between them is barred.
 fn kept_indexes(points: [Point], shape: Grid, tolerance: F64, barred: Set<Segment>) -> List<Int> {
   proved require points.size >= 2
   claim may_keep_just(result, points, shape, tolerance)
@@ -124,8 +124,8 @@ fn split_between(
 }
 
 // Of equally far points, this chooses the first in reading order.
-fn farthest_of(points: [Point], positions: [Int], segment: Segment) -> Int {
-  positions.max_by(i => (segment.remoteness(points[i].cell()), -points[i].y, -points[i].x))
+fn farthest_of(points: [Point], indexes: [Int], segment: Segment) -> Int {
+  indexes.max_by(i => (segment.remoteness(points[i].cell()), -points[i].y, -points[i].x))
     else panic("there are no points")
 }
 
@@ -143,13 +143,13 @@ fn has_hole_between(shape: Grid, way: [Cell], other_way: [Cell]) -> Bool {
   edges.chunks(2).any(pair => shape.cells[pair[0]..pair[1]].has(false))
 }
 
-// For each step from one row to another, where its upper cell is in the grid's cells.
+// For each step from one row to another, the position of its upper cell.
 fn row_crossings(grid: Grid, way: [Cell]) -> List<Int> {
   var crossings = List<Int>()
   for i in 1..way.size {
     (a, b) = (way[i - 1], way[i])
     if a.y != b.y {
-      crossings.push(min(grid.index_of(a.x, a.y), grid.index_of(b.x, b.y)))
+      crossings.push(min(grid.position_of(a.x, a.y), grid.position_of(b.x, b.y)))
     }
   }
 

@@ -105,7 +105,7 @@ pub fn squared_distance_to_segment(cell: Cell, a: Cell, b: Cell) -> Fraction {
   Fraction { top: 4 * to_a * base - (to_a + base - to_b).pow(2), bottom: 4 * base }
 }
 
-// A segment of a drawing. It leads to the point at position `end` in its branch.
+// A segment of a drawing. It leads to the point at index `end` in its branch.
 pub data Drawn { branch: Int, end: Int, from: Cell, to: Cell }
 
 // Each pair of segments that have a place in common, other than one end of both. Only a node or the

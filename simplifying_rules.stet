@@ -47,7 +47,7 @@ internal spec fn are_at(left: [Point], kept: [Int], points: [Point]) -> Bool {
     and every i, at in kept { 0 <= at < points.size and identical(left[i], points[at]) }
 }
 
-// Whether some positions run in order from the first point to the last, by allowed segments.
+// Whether some indexes run in order from the first point to the last, by allowed segments.
 internal spec fn may_keep_just(kept: [Int], points: [Point], shape: Grid, tolerance: F64) -> Bool {
   kept.first() == 0
     and kept.last() == points.size - 1

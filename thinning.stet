@@ -15,18 +15,18 @@ internal fn peel(edit grid: Grid, pins: Grid, depths: [Int]) {
 
   order = loose_cells_by_depth(grid, pins, depths)
   var front = Front { queue: [], is_resting: List.filled(grid.cells.size, false) }
-  for position, at in order {
+  for index, at in order {
     invariant front.avoids(pins) and front.is_settled(grid)
     invariant front.is_resting.size == grid.cells.size
-    invariant position < order.size or front.queue.is_empty()
+    invariant index < order.size or front.queue.is_empty()
     invariant every cell in 0..grid.cells.size {
       if grid.cells[cell] and not is_pinned(pins, cell) {
-        front.has(cell) or order[position..].has(cell)
+        front.has(cell) or order[index..].has(cell)
       }
     }
 
     front.queue.push(at)
-    is_layer_complete = position + 1 == order.size or depths[order[position + 1]] != depths[at]
+    is_layer_complete = index + 1 == order.size or depths[order[index + 1]] != depths[at]
     if is_layer_complete { front.settle(edit grid, pins, depths) }
   }
 }

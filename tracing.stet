@@ -153,7 +153,7 @@ fn Tracer.follow_branches(edit self, from: Int) {
     if links == 0 { @links_left[cell] == 0 }
   }
 
-  start = @lines.index_of(@nodes[from].point.x, @nodes[from].point.y)
+  start = @lines.position_of(@nodes[from].point.x, @nodes[from].point.y)
   prove start == spot(@lines, @nodes[from].point)
   while @links_left[start] != 0 {
     decreases left_at(@links_left, start)
