@@ -5,15 +5,15 @@ import ./neighborhood { Neighborhood, around, neighbors }
 import ./tapers
 import ./topology { is_reduction, keeps_pins }
 
-// Empties spare cells until none is left, starting with those of the least depth. Cells that are
-// filled in `pins` stay. The depths are the squared clearances of the shape that the grid came
-// from. They decide where the lines run, but nothing else depends on them.
-internal fn peel(edit grid: Grid, pins: Grid, depths: [Int]) {
+// Empties spare cells until none is left, starting with the shallowest, which are those with the
+// least clearance. Cells that are filled in `pins` stay. The clearances are those of the shape that
+// the grid came from. They decide where the lines run, but nothing else depends on them.
+internal fn peel(edit grid: Grid, pins: Grid, squared_clearances: [Int]) {
   claim is_reduction(grid, old grid) and keeps_pins(grid, old grid, pins)
   claim is_thin(grid, pins) and grid.area() <= (old grid).area()
   claim if is_thin(old grid, pins) { grid == old grid }
 
-  order = loose_cells_by_depth(grid, pins, depths)
+  order = loose_cells_by_clearance(grid, pins, squared_clearances)
   var front = Front { queue: [], is_resting: List.filled(grid.cells.size, false) }
   for index, at in order {
     invariant front.avoids(pins) and front.is_settled(grid)
@@ -26,8 +26,9 @@ internal fn peel(edit grid: Grid, pins: Grid, depths: [Int]) {
     }
 
     front.queue.push(at)
-    is_layer_complete = index + 1 == order.size or depths[order[index + 1]] != depths[at]
-    if is_layer_complete { front.settle(edit grid, pins, depths) }
+    is_layer_complete =
+      index + 1 == order.size or squared_clearances[order[index + 1]] != squared_clearances[at]
+    if is_layer_complete { front.settle(edit grid, pins, squared_clearances) }
   }
 }
 
@@ -45,7 +46,7 @@ internal spec fn is_spare_at(grid: Grid, at: Int) -> Bool {
 spec fn is_pinned(pins: Grid, at: Int) -> Bool { pins.cells.get(at) == true }
 
 // Returns the cells that are filled and not pinned, outermost first.
-fn loose_cells_by_depth(grid: Grid, pins: Grid, depths: [Int]) -> List<Int> {
+fn loose_cells_by_clearance(grid: Grid, pins: Grid, squared_clearances: [Int]) -> List<Int> {
   claim are_unpinned(result, pins)
   claim every at in 0..grid.cells.size {
     if grid.cells[at] and not is_pinned(pins, at) { result.has(at) }
@@ -56,7 +57,7 @@ fn loose_cells_by_depth(grid: Grid, pins: Grid, depths: [Int]) -> List<Int> {
     if is_filled and not pins.cells[at] { cells.push(at) }
   }
 
-  cells.sort_by_int(at => depths[at])
+  cells.sort_by_int(at => squared_clearances[at])
   cells
 }
 
@@ -71,7 +72,7 @@ type Front {
 }
 
 // Peels until none of the cells that have been reached is spare.
-fn Front.settle(edit self, edit grid: Grid, pins: Grid, depths: [Int]) {
+fn Front.settle(edit self, edit grid: Grid, pins: Grid, squared_clearances: [Int]) {
   proved require @avoids(pins) and @is_settled(grid)
   claim is_progress(grid, old grid, pins)
   claim @avoids(pins) and @is_settled(grid) and @queue.is_empty() and @loses_none_of(old self, grid)
@@ -79,12 +80,12 @@ fn Front.settle(edit self, edit grid: Grid, pins: Grid, depths: [Int]) {
   while not @queue.is_empty() {
     decreases (grid.area(), @queue.size)
 
-    @peel_layer(edit grid, pins, depths)
+    @peel_layer(edit grid, pins, squared_clearances)
   }
 }
 
 // Gives each cell in the queue its look, and queues those that are woken meanwhile.
-fn Front.peel_layer(edit self, edit grid: Grid, pins: Grid, depths: [Int]) {
+fn Front.peel_layer(edit self, edit grid: Grid, pins: Grid, squared_clearances: [Int]) {
   proved require @avoids(pins) and @is_settled(grid)
   claim is_progress(grid, old grid, pins)
   claim @avoids(pins) and @is_settled(grid) and @loses_none_of(old self, grid)
@@ -106,8 +107,9 @@ fn Front.peel_layer(edit self, edit grid: Grid, pins: Grid, depths: [Int]) {
     @is_resting[at] = grid.cells[at]
   }
 
-  slopes = layer.filter(at => is_spare(grid, at) and has_deeper_neighbor(depths, at, stride))
-  @remove_together(edit grid, pins, depths, slopes)
+  slopes =
+    layer.filter(at => is_spare(grid, at) and has_deeper_neighbor(squared_clearances, at, stride))
+  @remove_together(edit grid, pins, squared_clearances, slopes)
 
   // What's left is on a ridge. Taking one side at a time leaves half of a ridge that's two cells
   // thick, where taking its cells in any order could eat all of it from one end.
@@ -123,7 +125,7 @@ fn Front.peel_layer(edit self, edit grid: Grid, pins: Grid, depths: [Int]) {
     }
 
     exposed = layer.filter(at => is_spare(grid, at) and not grid.cells[at + side])
-    @remove_together(edit grid, pins, depths, exposed)
+    @remove_together(edit grid, pins, squared_clearances, exposed)
   }
 }
 
@@ -133,14 +135,20 @@ fn is_spare(grid: Grid, at: Int) -> Bool {
   grid.cells[at] and Neighborhood.of(grid, at).is_spare()
 }
 
-fn has_deeper_neighbor(depths: [Int], at: Int, stride: Int) -> Bool {
-  neighbors(at, stride).any(neighbor => depths[neighbor] > depths[at])
+fn has_deeper_neighbor(squared_clearances: [Int], at: Int, stride: Int) -> Bool {
+  neighbors(at, stride).any(neighbor => squared_clearances[neighbor] > squared_clearances[at])
 }
 
 // Empties cells that were all spare a moment ago. One that has come to hold something together
 // stays. One that has merely become a tip goes, or the last cell of each layer would grow a
 // whisker. The end of a taper is the exception.
-fn Front.remove_together(edit self, edit grid: Grid, pins: Grid, depths: [Int], cells: [Int]) {
+fn Front.remove_together(
+  edit self,
+  edit grid: Grid,
+  pins: Grid,
+  squared_clearances: [Int],
+  cells: [Int],
+) {
   proved require @avoids(pins) and are_unpinned(cells, pins)
   proved require every at in cells { is_spare_at(grid, at) }
   claim is_progress(grid, old grid, pins)
@@ -152,7 +160,7 @@ fn Front.remove_together(edit self, edit grid: Grid, pins: Grid, depths: [Int], 
   for at in cells {
     invariant @rests_undisturbed(old self, grid, old grid)
 
-    chosen = cell_to_empty(grid, pins, depths, at) else continue
+    chosen = cell_to_empty(grid, pins, squared_clearances, at) else continue
     if topology.remove_if_simple(edit grid, chosen) {
       @is_resting[chosen] = false
       @wake_neighbors(chosen, grid.stride())
@@ -162,7 +170,7 @@ fn Front.remove_together(edit self, edit grid: Grid, pins: Grid, depths: [Int], 
 
 // Returns the cell itself, unless it ends a taper. Then it stays if it has become a tip, and
 // otherwise its shallower neighbor goes out of turn, to make it one.
-fn cell_to_empty(grid: Grid, pins: Grid, depths: [Int], at: Int) -> Int? {
+fn cell_to_empty(grid: Grid, pins: Grid, squared_clearances: [Int], at: Int) -> Int? {
   claim match result {
     none => not is_spare_at(grid, at)
     some(cell) => cell == at
@@ -171,14 +179,14 @@ fn cell_to_empty(grid: Grid, pins: Grid, depths: [Int], at: Int) -> Int? {
         and not is_pinned(pins, cell))
   }
 
-  if not tapers.is_narrow_end(grid, depths, at) { return at }
+  if not tapers.is_narrow_end(grid, squared_clearances, at) { return at }
   if not is_spare(grid, at) { return none }
 
   // Corners come first, so that in a tie the line runs straight on.
   [nw, n, ne, w, e, sw, s, se] = neighbors(at, grid.stride())
   shallower = [nw, ne, sw, se, n, w, e, s]
       .filter(cell => grid.cells[cell])
-      .min_by(cell => depths[cell])
+      .min_by(cell => squared_clearances[cell])
     else panic("a spare cell has neighbors")
 
   if is_spare(grid, shallower) and not pins.cells[shallower] { shallower } else { at }
