@@ -77,7 +77,8 @@ pub fn find(
   claim if succeeds { has_true_clearances(result, shape) }
   claim if succeeds { has_pinned_nodes(result, pins) }
 
-  pinned = pin_grid(shape, pins)
+  check_pins(shape, pins)
+  pinned = shape.with_just(pins)
   squared_clearances = clearance.squared_clearances(shape)
   lines = peeled(shape, pinned, squared_clearances)
   spec unpruned = lines
@@ -100,7 +101,8 @@ pub fn thin(shape: Grid, pins: [Cell] = []) -> Grid fails PinOutsideShape {
   claim if succeeds { is_thinned(result, pins) }
   claim if succeeds and is_thinned(shape, pins) { result == shape }
 
-  peeled(shape, pin_grid(shape, pins), clearance.squared_clearances(shape))
+  check_pins(shape, pins)
+  peeled(shape, shape.with_just(pins), clearance.squared_clearances(shape))
 }
 
 // A number of cells. 0 turns its step of cleaning off.
@@ -159,11 +161,16 @@ pub fn clean(
     scan.with_just(pins),
     scan.with_just(marks),
   )
-  if pins.first_where(pin => not cleaned.grid.is_filled(pin.x, pin.y)) is some(pin) {
+  check_pins(cleaned.grid, pins)
+  cleaned
+}
+
+fn check_pins(shape: Grid, pins: [Cell]) fails PinOutsideShape {
+  claim fails == pins.any(pin => not shape.is_filled(pin.x, pin.y))
+
+  if pins.first_where(pin => not shape.is_filled(pin.x, pin.y)) is some(pin) {
     fail PinOutsideShape { pin }
   }
-
-  cleaned
 }
 
 fn peeled(shape: Grid, pinned: Grid, squared_clearances: [Int]) -> Grid {
@@ -210,26 +217,4 @@ spec fn is_thinned(lines: Grid, pins: [Cell]) -> Bool {
 
 spec fn has_pin_at(shape: Grid, pins: [Cell], at: Int) -> Bool {
   any pin in pins { (pin.y + 1) * shape.stride() + pin.x + 1 == at }
-}
-
-// Returns a grid of the shape's size in which just the pins are filled.
-fn pin_grid(shape: Grid, pins: [Cell]) -> Grid fails PinOutsideShape {
-  claim fails == pins.any(pin => not shape.is_filled(pin.x, pin.y))
-  claim if succeeds {
-    result.width == shape.width and result.height == shape.height
-  }
-
-  claim if succeeds {
-    every at in 0..result.cells.size { result.cells[at] == has_pin_at(shape, pins, at) }
-  }
-
-  claim if succeeds { pins.all(pin => result.is_filled(pin.x, pin.y)) }
-
-  var pinned = Grid.new(shape.width, shape.height)
-  for pin in pins {
-    if not shape.is_filled(pin.x, pin.y) { fail PinOutsideShape { pin } }
-    pinned.set(pin.x, pin.y, true)
-  }
-
-  pinned
 }

@@ -2,7 +2,7 @@
 
 import ./cleaning_rules { has_neighbors_of, is_closed, is_small_group }
 import ./grid { Grid }
-import ./neighborhood { neighbors }
+import ./neighborhood { is_corner, neighbors }
 
 // Floods are numbered from 1.
 internal type Floods {
@@ -63,7 +63,7 @@ internal fn Floods.small_group(
       invariant @unreached() + group.size == left
 
       // Empty cells aren't joined at corners.
-      if not is_piece and direction is 0 | 2 | 5 | 7 { continue }
+      if not is_piece and is_corner(direction) { continue }
       if grid.cells[next] != is_piece or @last_at[next] == @count { continue }
 
       // The flood that was here didn't reach all of the group, so it gave up on it.

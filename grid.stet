@@ -107,6 +107,9 @@ internal fn Grid.contains(self, cell: Cell) -> Bool {
 internal fn Grid.with_just(self, cells: [Cell]) -> Grid {
   claim result.width == @width and result.height == @height
   claim every cell in cells { result.has(cell.x, cell.y) == @contains(cell) }
+  claim every at, is_filled in result.cells {
+    is_filled == any cell in cells { @contains(cell) and @position(cell.x, cell.y) == at }
+  }
 
   var chosen = Grid.new(@width, @height)
   for cell in cells {

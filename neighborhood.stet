@@ -11,6 +11,9 @@ internal fn neighbors(at: Int, stride: Int) -> [Int; 8] {
   [above - 1, above, above + 1, at - 1, at + 1, below - 1, below, below + 1]
 }
 
+// Whether one of `neighbors` touches the cell only at a corner.
+internal fn is_corner(direction: Int) -> Bool { direction is 0 | 2 | 5 | 7 }
+
 // Which of a cell's neighbors are filled, by compass direction. North is up.
 internal data Neighborhood {
   n: Bool,
