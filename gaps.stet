@@ -4,7 +4,7 @@ import ./cleaning_rules { is_free }
 import ./grid { Cell, Grid }
 import ./neighborhood { neighbors }
 import ./pieces { Pieces }
-import ./segments { next_cell }
+import ./segments { CellWalk, Segment }
 
 internal type Bridger {
   limit: Int,
@@ -66,7 +66,7 @@ fn Bridger.gaps_from(edit self, grid: Grid, fresh: [Int]) -> List<Int> {
     for y in max(from.y - reach, 0)..min(from.y + reach + 1, grid.height) {
       for x in max(from.x - reach, 0)..min(from.x + reach + 1, grid.width) {
         if not @pieces.is_in_another(grid.position_of(x, y), piece) { continue }
-        list_gap(edit gap, grid, @marks, from, Cell { x, y })
+        list_gap(edit gap, grid, @marks, Segment { from, to: Cell { x, y } })
         for between in gap {
           if not replace(edit @is_found[between], true) { found.push(between) }
         }
@@ -77,23 +77,21 @@ fn Bridger.gaps_from(edit self, grid: Grid, fresh: [Int]) -> List<Int> {
   found
 }
 
-// Sets `gap` to the other cells that the line between two cells' centers passes through, or to none
-// at all if one of them is filled or marked.
-fn list_gap(edit gap: List<Int>, grid: Grid, marks: Grid, from: Cell, to: Cell) {
+// Sets `gap` to the cells that a line passes through between its ends, or to none at all if one of
+// them is filled or marked.
+fn list_gap(edit gap: List<Int>, grid: Grid, marks: Grid, line: Segment) {
   claim every at in gap { is_free(grid, marks, at) }
 
   gap.clear()
-  (columns, rows) = ((to.x - from.x).abs(), (to.y - from.y).abs())
-  (across, down) = ((to.x - from.x).sign(), (to.y - from.y).sign())
-  var columns_crossed = 0, rows_crossed = 0
+  var walk = CellWalk.along(line)
   loop {
-    decreases columns - columns_crossed + rows - rows_crossed
-    invariant 0 <= columns_crossed <= columns and 0 <= rows_crossed <= rows
+    decreases walk.steps_left()
+    invariant walk.is_on_its_segment()
 
-    (columns_crossed, rows_crossed) = next_cell(columns, rows, columns_crossed, rows_crossed)
-    if columns_crossed >= columns and rows_crossed >= rows { return }
-
-    at = grid.position_of(from.x + across * columns_crossed, from.y + down * rows_crossed)
+    walk.step()
+    if walk.is_at_end() { return }
+    cell = walk.cell()
+    at = grid.position_of(cell.x, cell.y)
     if grid.cells[at] or marks.cells[at] {
       gap.clear()
       return

@@ -52,37 +52,24 @@ fn Segment.has_inside(self, cell: Cell) -> Bool {
 }
 
 // The cells that the segment passes through, in order, including both ends, or none if one of them
-// is empty. Touching a corner isn't passing through.
+// is empty.
 internal fn Segment.cells_within(self, shape: Grid) -> List<Cell>? {
   claim if result is not none { lies_in(shape, @from, @to) }
 
-  (columns, rows) = ((@to.x - @from.x).abs(), (@to.y - @from.y).abs())
-  (right, down) = ((@to.x - @from.x).sign(), (@to.y - @from.y).sign())
-  var cells = List<Cell>(), x = 0, y = 0
+  var cells = List<Cell>(), walk = CellWalk.along(self)
   loop {
-    decreases columns - x + rows - y
-    invariant 0 <= x <= columns and 0 <= y <= rows
+    decreases walk.steps_left()
+    invariant walk.is_on_its_segment()
     invariant every offset: Cell {
-      if passes_through(columns, rows, offset) and (offset.x < x or offset.y < y) {
-        has_toward(shape, @from, @to, offset)
-      }
+      if walk.has_left(offset) { has_toward(shape, @from, @to, offset) }
     }
 
-    cell = Cell { x: @from.x + right * x, y: @from.y + down * y }
+    cell = walk.cell()
     if not shape.is_filled(cell.x, cell.y) { return none }
     cells.push(cell)
-    if x == columns and y == rows { return cells }
-    (x, y) = next_cell(columns, rows, x, y)
+    if walk.is_at_end() { return cells }
+    walk.step()
   }
-}
-
-// The cell that a segment from (0, 0) to (columns, rows) enters when it leaves (x, y). It's inline
-// for the sake of bridging, whose inner loop it is.
-internal inline fn next_cell(columns: Int, rows: Int, x: Int, y: Int) -> (Int, Int) {
-  // How far along the segment it next enters a column, and a row, in units of 1 / (2 * columns *
-  // rows) of its length. If they're equal, it goes through a corner.
-  (next_column, next_row) = ((2 * x + 1) * rows, (2 * y + 1) * columns)
-  (x + Int(next_column <= next_row), y + Int(next_row <= next_column))
 }
 
 // How far a cell is along the segment, times the segment's length.
@@ -101,4 +88,61 @@ fn Segment.squared_length(self) -> Int { squared_distance(@from, @to) }
 
 fn squared_distance(a: Cell, b: Cell) -> Int {
   (a.x - b.x) * (a.x - b.x) + (a.y - b.y) * (a.y - b.y)
+}
+
+// Goes through the cells that a segment passes through, from its start to its end. Touching a
+// corner isn't passing through. Its methods are inline because they're the inner loop of bridging.
+internal type CellWalk {
+  from: Cell,
+
+  // How far the end is, and whether that's toward higher (1) or lower (-1) coordinates.
+  columns: Int,
+  rows: Int,
+  right: Int,
+  down: Int,
+
+  columns_crossed: Int = 0,
+  rows_crossed: Int = 0,
+}
+
+internal inline fn CellWalk.along(segment: Segment) -> CellWalk {
+  (dx, dy) = (segment.to.x - segment.from.x, segment.to.y - segment.from.y)
+  CellWalk {
+    from: segment.from,
+    columns: dx.abs(),
+    rows: dy.abs(),
+    right: dx.sign(),
+    down: dy.sign(),
+  }
+}
+
+internal inline fn CellWalk.cell(self) -> Cell {
+  Cell { x: @from.x + @right * @columns_crossed, y: @from.y + @down * @rows_crossed }
+}
+
+internal inline fn CellWalk.is_at_end(self) -> Bool {
+  @columns_crossed >= @columns and @rows_crossed >= @rows
+}
+
+internal inline fn CellWalk.step(edit self) {
+  // How far along the segment it next enters a column, and a row, in units of 1 / (2 * columns *
+  // rows) of its length. If they're equal, it goes through a corner.
+  next_column = (2 * @columns_crossed + 1) * @rows
+  next_row = (2 * @rows_crossed + 1) * @columns
+  @columns_crossed += Int(next_column <= next_row)
+  @rows_crossed += Int(next_row <= next_column)
+}
+
+internal spec fn CellWalk.is_on_its_segment(self) -> Bool {
+  0 <= @columns_crossed <= @columns and 0 <= @rows_crossed <= @rows
+}
+
+internal spec fn CellWalk.steps_left(self) -> Int {
+  @columns - @columns_crossed + @rows - @rows_crossed
+}
+
+// Whether the walk has been through the cell that's so many columns and rows from its start.
+spec fn CellWalk.has_left(self, offset: Cell) -> Bool {
+  passes_through(@columns, @rows, offset)
+    and (offset.x < @columns_crossed or offset.y < @rows_crossed)
 }
