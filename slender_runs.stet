@@ -3,7 +3,7 @@
 // Each such run gets an anchor, which is a cell that can't be cut. They're found once, before
 // anything is pruned, or a run could go a piece at a time: first its hook, and then the rest.
 
-import ./dead_ends
+import ./dead_ends { DeadEnd }
 import ./graph { Centerline, Point }
 import ./grid { Grid }
 import ./lengths { Steps }
@@ -71,6 +71,26 @@ fn keep_best(edit runs: List<Run>) {
 }
 
 internal fn Anchors.has(self, point: Point) -> Bool { @grid.is_filled(point.x, point.y) }
+
+// For each dead end, by its outer node, whether there's an anchor on it or on one of its twigs.
+// Each twig has to come before what it hangs from.
+internal fn Anchors.anchored_nodes(self, all: [DeadEnd], line: Centerline) -> List<Bool> {
+  var is_anchored = List.filled(line.nodes.size, false)
+  for dead_end in all {
+    if is_anchored[dead_end.outer] or @lie_on(dead_end, line) {
+      is_anchored[dead_end.outer] = true
+      is_anchored[dead_end.base] = true
+    }
+  }
+
+  is_anchored
+}
+
+// A dead end's base doesn't count, since it isn't cut with it.
+fn Anchors.lie_on(self, dead_end: DeadEnd, line: Centerline) -> Bool {
+  base = line.nodes[dead_end.base].point.cell()
+  line.branches[dead_end.branch].points.any(point => @has(point) and point.cell() != base)
+}
 
 // Thinning takes the corner that a whisker hung from. If that was an anchor, the cells that now cut
 // the corner take its place.

@@ -2,7 +2,7 @@
 
 import ./centerline
 import ./exact_ties { ties }
-import ./grid { Cell }
+import ./grid { Cell, Grid }
 import ./samples { Sample }
 import ./slender_model
 
