@@ -14,60 +14,28 @@ const least_widths = 10.0
 
 internal type Anchors { grid: Grid }
 
-// A way along the line, with the greatest width on it.
-data Run { steps: Steps = Steps {}, width: F64 }
-
-fn Run.plus(self, other: Run) -> Run {
-  Run { steps: @steps.plus(other.steps), width: max(@width, other.width) }
-}
-
-fn Run.is_slender(self, ratio: F64) -> Bool {
-  not lengths.is_under(@steps.length(), ratio, least_widths * @width)
-}
-
 // Walks in along the dead ends. Wherever a step completes a slender run, this anchors the cell that
 // the step leaves, and starts afresh. So all that's beyond the first anchor may still be cut.
 internal fn Anchors.of(line: Centerline, ratio: F64) -> Anchors {
   var grid = Grid.new(line.grid.width, line.grid.height)
-
-  // For each node, the runs that have reached it. A run may come up one twig and go down another.
-  var arrived = List.filled(line.nodes.size, List<Run>())
+  var runs_at_node = List.filled(line.nodes.size, Runs {})
   for dead_end in dead_ends.find(line) {
     points = dead_end.inward_points(line)
-    var runs = replace(edit arrived[dead_end.outer], [])
+    var runs = replace(edit runs_at_node[dead_end.outer], Runs {})
+    edit at_base = runs_at_node[dead_end.base]
     for i in 1..points.size {
-      (from, to) = (points[i - 1], points[i])
-      step = Run { steps: Steps.between(from, to), width: to.width() }
-      runs.push(Run { width: from.width() })
-      for edit run in runs { run = run.plus(step) }
-      keep_best(edit runs)
-
-      others = if i + 1 == points.size { arrived[dead_end.base][..] } else { [] }
-      if runs.any(
-        run => run.is_slender(ratio) or others.any(other => run.plus(other).is_slender(ratio))
-      ) {
-        grid.set(from.x, from.y, true)
+      runs.step(points[i - 1], points[i])
+      is_at_base = i + 1 == points.size
+      if runs.has_slender(ratio) or (is_at_base and runs.has_slender_with(at_base, ratio)) {
+        grid.set(points[i - 1].x, points[i - 1].y, true)
         runs.clear()
       }
     }
 
-    edit gathered = arrived[dead_end.base]
-    gathered.append(runs)
-    gathered.sort_by(run => -run.steps.length())
-    keep_best(edit gathered)
+    at_base.merge(runs)
   }
 
   Anchors { grid }
-}
-
-// Of runs that are sorted longest first, keeps those that are narrower than all before them.
-fn keep_best(edit runs: List<Run>) {
-  var narrowest = F64.infinity()
-  runs.retain(run => {
-    is_best = run.width < narrowest
-    narrowest = min(narrowest, run.width)
-    is_best
-  })
 }
 
 internal fn Anchors.has(self, point: Point) -> Bool { @grid.is_filled(point.x, point.y) }
@@ -100,4 +68,54 @@ internal fn Anchors.move_onto(edit self, lines: Grid) {
   for at in lost {
     @grid.set_all(neighbors(at, lines.stride()).filter(next => lines.cells[next]), true)
   }
+}
+
+// A way along the line, with the greatest width on it.
+data Run { steps: Steps = Steps {}, width: F64 }
+
+fn Run.plus(self, other: Run) -> Run {
+  Run { steps: @steps.plus(other.steps), width: max(@width, other.width) }
+}
+
+fn Run.is_slender(self, ratio: F64) -> Bool {
+  not lengths.is_under(@steps.length(), ratio, least_widths * @width)
+}
+
+// The runs that end at one point, and could yet be the first to become slender.
+type Runs { longest_first: List<Run> = [] }
+
+// Starts a run at the point where these end, and takes them all on to one of its neighbors.
+fn Runs.step(edit self, from: Point, to: Point) {
+  @longest_first.push(Run { width: from.width() })
+  step = Run { steps: Steps.between(from, to), width: to.width() }
+  for edit run in @longest_first { run = run.plus(step) }
+  @keep_best()
+}
+
+// Adds those that came to the same point by another branch.
+fn Runs.merge(edit self, take others: Runs) {
+  @longest_first.append(others.longest_first)
+  @longest_first.sort_by(run => -run.steps.length())
+  @keep_best()
+}
+
+fn Runs.clear(edit self) { @longest_first.clear() }
+
+// Drops each run that's neither longer nor narrower than another. Both end at the same point, so
+// they can only go on in the same ways, and the other is slender wherever the dropped one would be.
+// That leaves at most one run for each width.
+fn Runs.keep_best(edit self) {
+  var narrowest = F64.infinity()
+  @longest_first.retain(run => {
+    is_best = run.width < narrowest
+    narrowest = min(narrowest, run.width)
+    is_best
+  })
+}
+
+fn Runs.has_slender(self, ratio: F64) -> Bool { @longest_first.any(run => run.is_slender(ratio)) }
+
+// Whether a slender run comes up to a junction as one of these, and goes down another twig there.
+fn Runs.has_slender_with(self, others: Runs, ratio: F64) -> Bool {
+  @longest_first.any(run => others.longest_first.any(other => run.plus(other).is_slender(ratio)))
 }
