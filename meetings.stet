@@ -9,19 +9,19 @@ const tile_side = 4
 
 // A segment that stands for a branch's points from index `first` to `last`. It strays if it
 // misses any of them.
-internal data Stroke { segment: Segment, branch: Int, first: Int, last: Int, strays: Bool }
+internal data Chord { segment: Segment, branch: Int, first: Int, last: Int, strays: Bool }
   where first < last
 
 internal type Drawing {
   shape: read Grid,
 
   // All that were ever drawn. The lists below have indexes in this one.
-  strokes: List<Stroke> = [],
+  chords: List<Chord> = [],
 
-  // For each tile in reading order, the strokes in it that haven't been erased.
+  // For each tile in reading order, the chords in it that haven't been erased.
   tiles: List<List<Int>>,
 
-  // The strokes that stray, and have been found to meet another.
+  // The chords that stray, and have been found to meet another.
   crowded: Set<Int> = Set(),
 }
 
@@ -36,18 +36,18 @@ internal fn Drawing.draw(edit self, branch: Int, points: [Point], kept: [Int]) {
     (first, last) = (kept[i - 1], kept[i])
     segment = Segment { from: points[first].cell(), to: points[last].cell() }
     strays = points[first + 1..last].any(point => segment.across(point.cell()) != 0)
-    @add(Stroke { segment, branch, first, last, strays })
+    @add(Chord { segment, branch, first, last, strays })
   }
 }
 
-fn Drawing.add(edit self, stroke: Stroke) {
-  index = @strokes.size
-  @strokes.push(stroke)
-  for tile in @tiles_of(stroke.segment) {
+fn Drawing.add(edit self, chord: Chord) {
+  index = @chords.size
+  @chords.push(chord)
+  for tile in @tiles_of(chord.segment) {
     for other_index in @tiles[tile] {
-      other = @strokes[other_index]
-      if (stroke.strays or other.strays) and stroke.segment.meets(other.segment) {
-        if stroke.strays { @crowded.add(index) }
+      other = @chords[other_index]
+      if (chord.strays or other.strays) and chord.segment.meets(other.segment) {
+        if chord.strays { @crowded.add(index) }
         if other.strays { @crowded.add(other_index) }
       }
     }
@@ -56,14 +56,14 @@ fn Drawing.add(edit self, stroke: Stroke) {
   }
 }
 
-// Erases the strokes that stray and meet another, and returns them.
-internal fn Drawing.erase_crowded(edit self) -> List<Stroke> {
+// Erases the chords that stray and meet another, and returns them.
+internal fn Drawing.erase_crowded(edit self) -> List<Chord> {
   crowded = replace(edit @crowded, Set())
   for index in crowded {
-    for tile in @tiles_of(@strokes[index].segment) { @tiles[tile].retain(other => other != index) }
+    for tile in @tiles_of(@chords[index].segment) { @tiles[tile].retain(other => other != index) }
   }
 
-  crowded.map(index => @strokes[index])
+  crowded.map(index => @chords[index])
 }
 
 // Two segments that meet have a tile in common.

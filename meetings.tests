@@ -14,6 +14,6 @@ test "segments that cross at a corner are found, even where it's the corner of a
   drawing.draw(1, points_at([(0, 0), (0, 2), (1, 1)], left, top, is_mirrored), [0, 2])
 
   // Only the one that strays from its points has any to keep.
-  expect drawing.erase_crowded().map(stroke => stroke.branch) == [1]
+  expect drawing.erase_crowded().map(chord => chord.branch) == [1]
   expect drawing.erase_crowded() == []
 }

@@ -1,8 +1,9 @@
 // Gives branches fewer points, by the method of Ramer, Douglas and Peucker, and then keeps more
 // where their segments would meet.
 
+import ./enclosures { has_hole_between }
 import ./graph { Centerline, Point }
-import ./grid { Cell, Grid }
+import ./grid { Grid }
 import ./hulls { Hulls }
 import ./meetings { Drawing }
 import ./segments { Segment }
@@ -47,12 +48,12 @@ fn segments_to_bar(
   for _ in 0..shape.cells.size {
     crowded = drawing.erase_crowded()
     if crowded.is_empty() { break }
-    for stroke in crowded {
-      edit segments = barred.get_or_insert(stroke.branch, Set())
-      segments.add(stroke.segment)
-      points = line.branches[stroke.branch].points
-      parts = kept_indexes(points[stroke.first..=stroke.last], shape, tolerance, segments)
-      drawing.draw(stroke.branch, points, parts.map(i => stroke.first + i))
+    for chord in crowded {
+      edit segments = barred.get_or_insert(chord.branch, Set())
+      segments.add(chord.segment)
+      points = line.branches[chord.branch].points
+      parts = kept_indexes(points[chord.first..=chord.last], shape, tolerance, segments)
+      drawing.draw(chord.branch, points, parts.map(i => chord.first + i))
     }
   }
 
@@ -134,24 +135,4 @@ fn farthest_of(points: [Point], indexes: [Int], segment: Segment) -> Int {
 fn keeps_to_shape(shape: Grid, points: [Point], segment: Segment) -> Bool {
   shortcut = segment.cells_within(shape) else return false
   not has_hole_between(shape, points.map(point => point.cell()), shortcut)
-}
-
-// Whether two ways with the same ends, through neighboring filled cells, enclose an empty cell.
-fn has_hole_between(shape: Grid, way: [Cell], other_way: [Cell]) -> Bool {
-  // Going along a row, the crossings lead in and out by turns.
-  edges = (row_crossings(shape, way) + row_crossings(shape, other_way)).sorted()
-  edges.chunks(2).any(pair => shape.cells[pair[0]..pair[1]].has(false))
-}
-
-// For each step from one row to another, the position of its upper cell.
-fn row_crossings(grid: Grid, way: [Cell]) -> List<Int> {
-  var crossings = List<Int>()
-  for i in 1..way.size {
-    (a, b) = (way[i - 1], way[i])
-    if a.y != b.y {
-      crossings.push(min(grid.position_of(a.x, a.y), grid.position_of(b.x, b.y)))
-    }
-  }
-
-  crossings
 }
