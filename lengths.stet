@@ -14,12 +14,11 @@ internal fn Steps.between(from: Point, to: Point) -> Steps {
 
 // The steps of a branch that still has a point for each cell.
 internal fn Steps.along(branch: Branch) -> Steps {
-  var steps = Steps {}
-  for i in 1..branch.points.size {
-    steps = steps.plus(Steps.between(branch.points[i - 1], branch.points[i]))
-  }
+  points = branch.points
+  var diagonal = 0
+  for i in 1..points.size { diagonal += Steps.between(points[i - 1], points[i]).diagonal }
 
-  steps
+  Steps { straight: points.size - 1 - diagonal, diagonal }
 }
 
 internal fn Steps.plus(self, other: Steps) -> Steps {

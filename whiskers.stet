@@ -80,12 +80,17 @@ fn leave_a_line_at_each_junction(edit cuts: List<DeadEnd>, line: Centerline) {
 }
 
 // Returns the cuts, and all the candidates that are beyond them.
-fn with_their_twigs(cuts: [DeadEnd], candidates: [DeadEnd], line: Centerline) -> List<DeadEnd> {
+fn with_their_twigs(
+  cuts: [DeadEnd],
+  take candidates: List<DeadEnd>,
+  line: Centerline,
+) -> List<DeadEnd> {
   var is_node_cut = List.filled(line.nodes.size, false)
   for cut in cuts { is_node_cut[cut.outer] = true }
   for candidate in reverse candidates {
     if is_node_cut[candidate.base] { is_node_cut[candidate.outer] = true }
   }
 
-  candidates.filter(candidate => is_node_cut[candidate.outer])
+  candidates.retain(candidate => is_node_cut[candidate.outer])
+  candidates
 }
