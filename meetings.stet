@@ -30,14 +30,11 @@ internal fn Drawing.new(shape: Grid) -> Drawing {
   Drawing { shape, tiles: List.filled(count, []) }
 }
 
-// Draws segments between the points of a branch that are at some indexes.
-internal fn Drawing.draw(edit self, branch: Int, points: [Point], kept: [Int]) {
-  for i in 1..kept.size {
-    (first, last) = (kept[i - 1], kept[i])
-    segment = Segment { from: points[first].cell(), to: points[last].cell() }
-    strays = points[first + 1..last].any(point => segment.across(point.cell()) != 0)
-    @add(Chord { segment, branch, first, last, strays })
-  }
+// Draws a chord between two of a branch's points.
+internal fn Drawing.draw(edit self, branch: Int, points: [Point], first: Int, last: Int) {
+  segment = Segment { from: points[first].cell(), to: points[last].cell() }
+  strays = points[first + 1..last].any(point => segment.across(point.cell()) != 0)
+  @add(Chord { segment, branch, first, last, strays })
 }
 
 fn Drawing.add(edit self, chord: Chord) {

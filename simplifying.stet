@@ -2,125 +2,111 @@
 // where their segments would meet.
 
 import ./enclosures { has_hole_between }
-import ./graph { Centerline, Point }
+import ./graph { Branch, Centerline, Point }
 import ./grid { Grid }
 import ./hulls { Hulls }
 import ./meetings { Drawing }
 import ./segments { Segment }
 import ./simplifying_rules {
-  are_at, may_join, may_keep_just, simplifies, simplifies_branch, simplifies_points,
+  are_at, may_join, may_jump, may_keep_just, simplifies, simplifies_branch, simplifies_points,
 }
 
 internal fn simplify(edit line: Centerline, shape: Grid, tolerance: F64) {
   proved require every branch in line.branches { branch.points.size >= 2 }
   claim simplifies(line, old line, shape, tolerance)
 
-  var kept = line.branches.map(branch => kept_indexes(branch.points, shape, tolerance, Set()))
-  for i, barred in segments_to_bar(line, kept, shape, tolerance) {
-    kept[i] = kept_indexes(line.branches[i].points, shape, tolerance, barred)
-  }
+  var sketch = Sketch.new(line.branches, shape, tolerance)
+  for i, branch in line.branches { sketch.straighten(i, 0, branch.points.size - 1) }
+  sketch.halve_crowded_chords()
 
+  Sketch { jumps, .. } = take sketch
   for i, edit branch in line.branches {
-    branch.points = points_at(kept[i], branch.points, shape, tolerance)
+    branch.points = points_along(jumps[i], branch.points, shape, tolerance)
   }
 }
 
-// The shape and the tolerance are only here for the claim.
-fn points_at(kept: [Int], points: [Point], shape: Grid, tolerance: F64) -> List<Point> {
-  proved require may_keep_just(kept, points, shape, tolerance)
-  claim simplifies_points(result, points, shape, tolerance)
-
-  kept.map(i => points[i])
-}
-
-// Draws the points that each branch would keep by itself, and splits segments until none meet.
-// Returns those that it split, by their branches.
-fn segments_to_bar(
-  line: Centerline,
-  kept: [List<Int>],
-  shape: Grid,
+// A line's branches, and the chords that stand for them so far.
+type Sketch {
+  branches: [Branch],
+  shape: read Grid,
   tolerance: F64,
-) -> Map<Int, Set<Segment>> {
-  var drawing = Drawing.new(shape), barred = Map<Int, Set<Segment>>()
-  for i, branch in line.branches { drawing.draw(i, branch.points, kept[i]) }
 
-  // Each round keeps at least one more cell.
-  for _ in 0..shape.cells.size {
-    crowded = drawing.erase_crowded()
-    if crowded.is_empty() { break }
-    for chord in crowded {
-      edit segments = barred.get_or_insert(chord.branch, Set())
-      segments.add(chord.segment)
-      points = line.branches[chord.branch].points
-      parts = kept_indexes(points[chord.first..=chord.last], shape, tolerance, segments)
-      drawing.draw(chord.branch, points, parts.map(i => chord.first + i))
-    }
-  }
+  // For each branch, and each of its points but the last, the index of the next point that stays if
+  // that one does. So a stretch can be straightened again without touching the rest of its branch.
+  jumps: List<List<Int>>,
+  drawing: Drawing,
+}
+  claim @jumps.size == @branches.size
+    and every i, branch in @branches { may_jump(@jumps[i], branch.points, @shape, @tolerance) }
 
-  barred
+// At first, every point stays and nothing is drawn.
+fn Sketch.new(branches: [Branch], shape: Grid, tolerance: F64) -> Sketch {
+  proved require every branch in branches { branch.points.size >= 2 }
+
+  jumps = branches.map(branch => List.filled_by(branch.points.size - 1, i => i + 1))
+  Sketch { branches, shape, tolerance, jumps, drawing: Drawing.new(shape) }
 }
 
-// Returns the indexes of the points that stay, in order. No segment between them is barred.
-fn kept_indexes(points: [Point], shape: Grid, tolerance: F64, barred: Set<Segment>) -> List<Int> {
-  proved require points.size >= 2
-  claim may_keep_just(result, points, shape, tolerance)
+// Draws chords for a branch's points from index `start` to `end`.
+fn Sketch.straighten(edit self, branch: Int, start: Int, end: Int) {
+  require start < end
 
-  hulls = Hulls.of(points)
+  points = @branches[branch].points
+  stretch = points[start..=end]
+  hulls = Hulls.of(stretch)
 
-  // `ends` has the last point of each part that's still to do, with the next on top. A zigzag is
+  // `lasts` has the last point of each part that's still to do, with the next on top. A zigzag is
   // split once for each of its turns, which would be too deep for recursion.
-  var kept: List<Int> = [0], ends: List<Int> = [points.size - 1]
-  while ends.last() is some(last) {
-    decreases (points.size - kept[kept.size - 1], ends.last() else 0)
-    invariant (ends.first() else kept[kept.size - 1]) == points.size - 1
-    invariant every i, end in ends {
-      kept[kept.size - 1] < end < points.size and every j in 0..i { end < ends[j] }
+  var first = 0, lasts: List<Int> = [stretch.size - 1]
+  while lasts.last() is some(last) {
+    decreases (stretch.size - first, lasts.last() else 0)
+    invariant every i, later in lasts {
+      first < later < stretch.size and every j in 0..i { later < lasts[j] }
     }
 
-    // What's kept so far is a right answer for the start of the branch.
-    invariant every i in 1..kept.size { may_join(points, kept[i - 1], kept[i], shape, tolerance) }
-
-    first = kept[kept.size - 1]
-    if split_between(points, hulls, first, last, shape, tolerance, barred) is some(middle) {
-      ends.push(middle)
+    if @split_between(stretch, hulls, first, last) is some(middle) {
+      lasts.push(middle)
     } else {
-      kept.push(last)
-      _ = ends.pop()
+      @jumps[branch][start + first] = start + last
+      @drawing.draw(branch, points, start + first, start + last)
+      first = last
+      _ = lasts.pop()
     }
   }
+}
 
-  kept
+// Halving soon closes in on where a chord met another. Its farthest points could each be next to
+// the wrong end, as in a zigzag.
+fn Sketch.halve_crowded_chords(edit self) {
+  // Each round keeps at least one more cell.
+  for _ in 0..@shape.cells.size {
+    crowded = @drawing.erase_crowded()
+    if crowded.is_empty() { return }
+    for chord in crowded {
+      middle = (chord.first + chord.last) / 2
+      @straighten(chord.branch, chord.first, middle)
+      @straighten(chord.branch, middle, chord.last)
+    }
+  }
 }
 
 // Finds the point to keep between two others, or returns none if one segment can replace them all.
-fn split_between(
-  points: [Point],
-  hulls: Hulls,
-  first: Int,
-  last: Int,
-  shape: Grid,
-  tolerance: F64,
-  barred: Set<Segment>,
-) -> Int? {
+fn Sketch.split_between(self, points: [Point], hulls: Hulls, first: Int, last: Int) -> Int? {
   proved require 0 <= first < last < points.size
   claim match result {
     some(middle) => first < middle < last
-    none => may_join(points, first, last, shape, tolerance)
+    none => may_join(points, first, last, @shape, @tolerance)
   }
 
   if last == first + 1 { return none }
   segment = Segment { from: points[first].cell(), to: points[last].cell() }
-
-  // Halving soon closes in on where a segment met another. Its farthest points could each be next
-  // to the wrong end, as in a zigzag.
-  if barred.has(segment) { return (first + last) / 2 }
   farthest = farthest_of(points, hulls.outer_points(first + 1, last), segment)
 
   // The farthest point gives a quick no. The last test is there so that the tolerance is proved to
   // hold without trusting the hulls.
-  can_straighten = segment.is_near(points[farthest].cell(), tolerance)
-    and keeps_to_shape(shape, points[first..=last], segment)
-    and points[first + 1..last].all(point => segment.is_near(point.cell(), tolerance))
+  can_straighten = segment.is_near(points[farthest].cell(), @tolerance)
+    and @keeps_to_shape(points[first..=last], segment)
+    and points[first + 1..last].all(point => segment.is_near(point.cell(), @tolerance))
   if can_straighten { none } else { farthest }
 }
 
@@ -132,7 +118,25 @@ fn farthest_of(points: [Point], indexes: [Int], segment: Segment) -> Int {
 
 // Whether a segment lies in the shape, and passes each hole on the same side as the points that it
 // would replace. So a loop still goes around its hole.
-fn keeps_to_shape(shape: Grid, points: [Point], segment: Segment) -> Bool {
-  shortcut = segment.cells_within(shape) else return false
-  not has_hole_between(shape, points.map(point => point.cell()), shortcut)
+fn Sketch.keeps_to_shape(self, points: [Point], segment: Segment) -> Bool {
+  shortcut = segment.cells_within(@shape) else return false
+  not has_hole_between(@shape, points.map(point => point.cell()), shortcut)
+}
+
+// Returns a branch's first point, and those that the jumps from it land on. The shape and the
+// tolerance are only here for the claim.
+fn points_along(jumps: [Int], points: [Point], shape: Grid, tolerance: F64) -> List<Point> {
+  proved require may_jump(jumps, points, shape, tolerance)
+  claim simplifies_points(result, points, shape, tolerance)
+
+  var kept: List<Int> = [0]
+  while jumps.get(kept[kept.size - 1]) is some(next) {
+    decreases points.size - kept[kept.size - 1]
+    invariant kept.first() == 0 and 0 <= kept[kept.size - 1] < points.size
+    invariant every i in 1..kept.size { may_join(points, kept[i - 1], kept[i], shape, tolerance) }
+
+    kept.push(next)
+  }
+
+  kept.map(i => points[i])
 }

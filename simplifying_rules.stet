@@ -54,6 +54,12 @@ internal spec fn may_keep_just(kept: [Int], points: [Point], shape: Grid, tolera
     and every i in 1..kept.size { may_join(points, kept[i - 1], kept[i], shape, tolerance) }
 }
 
+// Whether each point but the last has a later one, to which it has an allowed segment.
+internal spec fn may_jump(jumps: [Int], points: [Point], shape: Grid, tolerance: F64) -> Bool {
+  jumps.size == points.size - 1
+    and every i, next in jumps { may_join(points, i, next, shape, tolerance) }
+}
+
 internal spec fn may_join(
   points: [Point],
   first: Int,
