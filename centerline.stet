@@ -7,12 +7,14 @@ part proofs/points
 import ./cleaning
 import ./cleaning_rules { are_whole_pieces, is_misplaced, reports_every_change }
 import ./clearance
+import ./corner_whiskers
 import ./graph
 import ./graph_rules { draws_its_grid, is_measured, is_on, marks_pins, spot, takes_clearances_from }
 import ./grid
 import ./leads
 import ./pruning
 import ./simplifying
+import ./terrain { Terrain }
 import ./thinning
 import ./topology
 
@@ -174,8 +176,27 @@ fn check_pins(shape: Grid, pins: [Cell]) fails PinOutsideShape {
 }
 
 fn peeled(shape: Grid, pinned: Grid, squared_clearances: [Int]) -> Grid {
-  var lines = leads.peel_around(shape, pinned, squared_clearances)
+  var lines = peeled_around_leads(shape, pinned, squared_clearances)
+
+  // A lead is held with a spare cell at each stair, and a whisker may leave the corner that it hung
+  // from. So this peels again, holding only the pins. Without any leads, it does all the peeling.
   thinning.peel(edit lines, pinned, squared_clearances)
+  lines
+}
+
+// Peels a shape as if its pins' leads were pinned too, and removes the whiskers to the corners
+// beside those pins. If no pin needs a lead, it returns the shape.
+fn peeled_around_leads(shape: Grid, pinned: Grid, squared_clearances: [Int]) -> Grid {
+  claim topology.is_reduction(result, shape) and topology.keeps_pins(result, shape, pinned)
+  claim if thinning.is_thin(shape, pinned) { result == shape }
+
+  terrain = Terrain { shape, squared_clearances }
+  var lines = shape, held = pinned
+  pin_leads = leads.hold(edit held, pinned, terrain)
+  if pin_leads.is_empty() { return lines }
+
+  thinning.peel(edit lines, held, squared_clearances)
+  for lead in pin_leads { corner_whiskers.remove(edit lines, held, lead, terrain) }
   lines
 }
 
