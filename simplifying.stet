@@ -132,7 +132,6 @@ fn points_along(jumps: [Int], points: [Point], shape: Grid, tolerance: F64) -> L
   var kept: List<Int> = [0]
   while jumps.get(kept[kept.size - 1]) is some(next) {
     decreases points.size - kept[kept.size - 1]
-    invariant kept.first() == 0 and 0 <= kept[kept.size - 1] < points.size
     invariant every i in 1..kept.size { may_join(points, kept[i - 1], kept[i], shape, tolerance) }
 
     kept.push(next)

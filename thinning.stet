@@ -158,6 +158,7 @@ fn Front.remove_together(
   claim @queue.size == (old self).queue.size or grid.area() < (old grid).area()
 
   for at in cells {
+    // Emptying a cell wakes its neighbors, so none that still rests has seen a change.
     invariant @rests_undisturbed(old self, grid, old grid)
 
     chosen = cell_to_empty(grid, pins, squared_clearances, at) else continue

@@ -102,6 +102,7 @@ proof fn next_cell_shares_color(grid: Grid, colors: [Int], at: Int) {
   }
 
   if grid.cells.get(at) == true {
+    // The top of a filled square has no link, so the color goes down and along the row below.
     cell_below_shares_color(grid, colors, at)
     next_cell_shares_color(grid, colors, at + grid.stride())
   }

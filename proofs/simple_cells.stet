@@ -54,6 +54,7 @@ proof fn mates_color_fits(cells: [Bool], stride: Int, are_filled: Bool, at: Int,
   prove every b in 0..cells.size {
     if cells[b] == are_filled and touches(at, b, stride, are_filled) { colors[b] == color }
   } by {
+    // This is where it matters that the cell is simple.
     mates_share_a_color(cells, stride, are_filled, at, colors, b)
   }
 }
@@ -97,6 +98,7 @@ proof fn removal_keeps_topology(before: Grid, after: Grid, at: Int) {
   prove every count: Int {
     has_groups(before.cells, stride, false, count) == has_groups(after.cells, stride, false, count)
   } by {
+    // The same lemma serves both directions.
     joining_keeps_groups(before.cells, stride, false, at, count)
   }
 }

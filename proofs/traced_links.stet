@@ -128,6 +128,7 @@ proof fn step_uses_link(
 
   claim uses_links(lines, first, after, longer)
 
+  // A longer polyline still has every step that it had.
   prove every at in 0..first.size {
     every direction in 0..8 {
       if has_step(lines, points, at, at + offset(lines, direction)) {
