@@ -25,10 +25,11 @@
 
 ## Other rules that a user would notice
 - A line's end is a hook if it loses over half a cell of clearance for each cell of its length, and
-  otherwise it's a taper. That's a corner of 60 degrees, but the limit is only sharp for one that's
-  centered on a row or a column. Elsewhere, a line may stop short of a corner of 40 degrees or more,
-  or reach one of up to about 65, and some strokes under 9 wide keep their hooks. A taper has a line
-  down its middle from where it's 7 wide, or from up to 13 wide if its corner is over 40 degrees.
+  otherwise it's a taper. That puts the limit at a corner of 60 degrees, but it's only sharp for one
+  that's centered on a row or a column. Elsewhere, a line may stop short of a corner of 40 degrees
+  or more, or reach one of up to about 65, and some strokes under 9 wide keep their hooks. A taper
+  has a line down its middle from where it's 7 wide, or from up to 13 wide if its corner is over 40
+  degrees.
 - Hooks are trimmed once. So if a line's end then gives way to a side branch, that isn't trimmed.
 - A whisker that stays for a slender run doesn't make a longer one at its junction go in its place.
   A shorter one goes, as may the last stretch of a wide river beyond a creek.
