@@ -102,7 +102,7 @@ proof fn next_cell_shares_color(grid: Grid, colors: [Int], at: Int) {
   }
 
   if grid.cells.get(at) == true {
-    // The top of a filled square has no link, so the color goes down and along the row below.
+    // Each top cell has the color of the one below it, where the same argument applies.
     cell_below_shares_color(grid, colors, at)
     next_cell_shares_color(grid, colors, at + grid.stride())
   }
